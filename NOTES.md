@@ -1,0 +1,47 @@
+# Notes
+
+## Open questions
+- **How wide is a hole?** The brief gives only positions, but a cut just beside a hole would leave
+  part of it in the bar's end. We take every hole to be the same size and under 40 mm across, so a
+  hole that's cut away has its center at least 20 mm beyond the cut.
+- **Can every profile be turned end for end?** We take it that it can, as the brief says. A hole has
+  no face or gauge here, so the app can't tell a left-hand angle from a right-hand one.
+- **Is a mark the plant's or a job's?** We made it the plant's, so B7 is one shape on every job.
+  Pieces belong to their job, and one job's spares aren't offered to another.
+- **May one person both draft and issue?** Only an admin, who can stand in for any role. The
+  revision records who issued it.
+
+## Rules that always hold
+Who may see and do what:
+
+| | Sees | Does |
+|-|-|-|
+| A visitor, or someone who has joined and has no role yet | Nothing of the plant's | Nothing |
+| Shop worker | Issued lists, marks, the work to do and the shop's log, but never a draft | Records pieces as made, reworked or scrapped, and undoes such a record |
+| Drafter | All that, and drafts | Adds and renames jobs, changes parts, and asks for a check |
+| Checker | The same as a drafter | Issues a list, or sends it back |
+| Admin | Everything, and email addresses | All of the above, and gives out roles |
+
+Marks and revisions:
+- Parts that are identical, or that match when one is turned end for end, share a mark. No others do.
+- Once issued, a mark never comes to mean a different shape, and is never removed.
+- An issued revision never changes.
+- A checker issues exactly the list that they were looking at.
+
+The work to do:
+- Suggested rework never leaves an unwanted hole, or part of one. It gives exactly the wanted
+  profile, length and holes, by cutting and drilling alone.
+- Every piece on hand is kept, reworked or scrapped, and every piece that's needed is kept, reworked
+  or made new. None is counted twice.
+- A piece that's still needed as it is stays as it is.
+- No other plan would scrap fewer pieces, or make fewer new.
+
+The shop's counts:
+- A count is what the shop's log adds up to, and is never below zero.
+- A log entry names who made it, and is never changed or removed. A mistake is undone by a further
+  entry, and only once.
+- Nothing is counted twice because a reply was lost, or because two people recorded it at once.
+
+## Other rules that a user would notice
+- Lengths and hole positions are whole millimeters, measured from the left end. A hole lies between
+  the two ends, and no two are at the same position.
