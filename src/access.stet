@@ -2,8 +2,9 @@
 // test the user themselves.
 import calls
 import server/backend { User }
+import server/private_rows
 import ./roles { Action }
-import ./state { Job, State }
+import ./state { DraftList, Job, State, drawing_office }
 
 pub fn may(user: User, action: Action) -> Bool { roles.may(roles.with_rank(user.role), action) }
 
@@ -26,3 +27,21 @@ pub fn jobs(db: State, user: User) -> List<(Text, Job)> {
   permit(user, :see_issued)
   db.jobs.all().to_list()
 }
+
+pub fn job(db: State, user: User, id: Str, action: Action) -> Job {
+  permit(user, action)
+  db.jobs.get(id) else fail no_such_job()
+}
+
+// This is the only way for a query or a mutation to look inside a draft.
+pub fn draft(db: State, user: User, job_id: Str, action: Action) -> DraftList {
+  claim if succeeds { roles.with_rank(user.role) is :drafter | :checker | :admin }
+
+  permit(user, action)
+  permit(user, :see_drafts)
+  stored = db.drafts.get(job_id) else fail no_such_job()
+  stored.read(private_rows.read_as(drawing_office))
+    else panic("put_draft gives each draft that owner")
+}
+
+fn no_such_job() -> calls.CallError { calls.not_found("There's no such job.") }

@@ -13,6 +13,7 @@ test "each route keeps users apart" with scenarios {
     :shared("/_calls/account/join"),
     :shared("/_calls/reset/*"),
     :shared("/_calls/jobs/*"),
+    :shared("/_calls/parts/*"),
   ])
 }
 
@@ -36,7 +37,8 @@ test "only an admin can tell what a member's email address is" with scenarios {
 const refused_to_newcomers =
   "/_calls/* except /_calls/account/* /_calls/reset/* /_calls/session /_calls/sign_out"
 
-const refused_to_readers = "{refused_to_newcomers} /_calls/jobs/list"
+const refused_to_shop = "{refused_to_newcomers} /_calls/jobs/list"
+const refused_to_checkers = "{refused_to_shop} /_calls/parts/list"
 
 // This is called for each of two users, on one server.
 fn set_up_users(name: Str) -> Customer {
@@ -53,8 +55,8 @@ fn set_up_users(name: Str) -> Customer {
     refused: [
       (signed_out, "/_calls/account/me"),
       (newcomer, refused_to_newcomers),
-      (checker, refused_to_readers),
-      (worker, refused_to_readers),
+      (checker, refused_to_checkers),
+      (worker, refused_to_shop),
     ],
     leavers: [(leaver, admin.new_call(Server.people.set_disabled(leaver_id, true)))],
   }

@@ -3,7 +3,7 @@ import calls
 import unicode
 import server/backend { Tx, User }
 import ./access
-import ./state { Job, State }
+import ./state { DraftList, Job, State }
 
 pub type JobName = state.JobName
 
@@ -19,6 +19,7 @@ export mutation add(user: User, edit db: State, edit tx: Tx, name: JobName) -> T
   id = tx.new_id()
   check_name_is_free(db, id, name)
   db.jobs.insert(id, Job { name })
+  db.put_draft(id, DraftList {})
   id
 }
 

@@ -2,8 +2,10 @@
 // synced to a log on disk before the reply is sent.
 import unicode
 import server/members
+import server/private_rows { Private }
 import server/saved_state
 import server/store
+import ../share/part { Part }
 import ./roles { Role }
 
 // A form shows the message that follows each `where`.
@@ -21,13 +23,27 @@ pub JobIndexes is store.Indexes<Text, Job> {
   fn add_keys(edit self, _id: Text, job: Job) { @name.add_unique(unicode.name_key(job.name)) }
 }
 
+// A whole list is saved as one row and sent as one reply, which is why its size is limited.
+pub const max_parts = 2_000
+
+// A job's parts as the drafters now have them. `version` goes up with each change.
+pub data DraftList { parts: List<Part> = [], version: Int = 0 }
+
 pub type State {
   // By user id. Show these to others, and not email addresses.
   pub names: store.Table<Text, UserName> = store.Table(),
   pub jobs: store.Table<Text, Job, store.InMemory, JobIndexes> = store.Table(),  // by id
+  pub drafts: store.Table<Text, Private<DraftList>> = store.Table(),             // by job id
 }
 
 pub State is store.Tables
+
+// Drafts belong to the drawing office as a whole, and access.stet says who is in that.
+pub const drawing_office = "drawing office"
+
+pub fn State.put_draft(edit self, job_id: Str, take draft: DraftList) {
+  @drafts.put(job_id, Private(drawing_office, draft))
+}
 
 pub const database = saved_state.Database<State>.new()
 
@@ -50,7 +66,7 @@ pub State is saved_state.Stored {
   // This runs after every change, and if a rule is broken, nothing is saved. Each rule that has a
   // `proved require` is also proved of every mutation.
   fn rules(before: State, after: State, edit tx: saved_state.Tx) {
-    State { names, jobs } = after
+    State { names, jobs, drafts } = after
     role = roles.with_rank(tx.role)
 
     only_own_name = names.all_changes(before.names, (member_id, _, _) => member_id == tx.user_id)
@@ -59,5 +75,14 @@ pub State is saved_state.Stored {
     by_drafter = jobs.all_changes(before.jobs, (_, _, _) => roles.may(role, :draft))
     kept_jobs = tx.keeps_rule("only a drafter adds or renames a job", by_drafter)
     proved require kept_jobs
+
+    reader = private_rows.read_as(drawing_office)
+    same_parts = drafts.all_changes(before.drafts, (_, old_draft, new_draft) => {
+      old_draft?.read(reader)?.parts == new_draft?.read(reader)?.parts
+    })
+
+    kept_parts =
+      tx.keeps_rule("only a drafter changes parts", same_parts or roles.may(role, :draft))
+    proved require kept_parts
   }
 }

@@ -1,9 +1,15 @@
 // These tests break each rule on purpose. The mutations never do, so nothing else would notice if a
 // rule were weakened or removed.
+import ../share/shape { bar }
+
+fn joist() -> Part {
+  Part { id: "1", name: "Joist", shape: bar(6000, [50]), quantity: 4 }
+}
 
 fn sample_state() -> State {
   var sample = State {}
   sample.jobs.insert("barn", Job { name: "Barn" })
+  sample.put_draft("barn", DraftList { parts: [joist()] })
   sample
 }
 
@@ -28,4 +34,9 @@ test "only an admin can set someone else's name" {
 test "only a drafter adds or renames a job" {
   id = each("barn", "shed")
   expect who_may(db => db.jobs.put(id, Job { name: "Shed" })) == [:drafter, :admin]
+}
+
+test "only a drafter changes parts" {
+  expect who_may(db => db.put_draft("barn", DraftList {})) == [:drafter, :admin]
+  expect who_may(db => db.drafts.remove("barn")) == [:drafter, :admin]
 }

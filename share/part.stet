@@ -1,0 +1,87 @@
+// A row of a parts list, and how one is read from what a drafter types. The page uses this for its
+// previews, and the server for what it saves.
+import unicode
+import ./profile { read_profile }
+import ./shape { Length, Shape, is_ascending, max_holes, max_length }
+
+const max_quantity = 9_999
+
+pub type PartName = Text where not it.is_blank() and it.char_count() <= 60
+
+pub type Quantity = Int where 1 <= it <= max_quantity, "Enter a number from 1 to 9999."
+
+// `shape` is the way round that the drafter entered it.
+pub data Part { key id: Text, name: PartName, shape: Shape, quantity: Quantity }
+
+pub data TypedPart { name: Text, profile: Text, length: Text, holes: Text, quantity: Text = "1" }
+
+// `field` is one of TypedPart's.
+pub data Problem { field: Text, message: Text }
+
+pub fn Part.typed(self) -> TypedPart {
+  TypedPart {
+    name: @name,
+    profile: @shape.profile,
+    length: "{@shape.length}",
+    holes: list_positions(@shape.holes),
+    quantity: "{@quantity}",
+  }
+}
+
+pub fn list_positions(positions: [Int]) -> Text { positions.map(at => "{at}").join(", ") }
+
+pub fn TypedPart.to_part(self, id: Str) -> Part {
+  name = PartName.of(unicode.trim(@name))
+    else fail Problem { field: "name", message: "Name the part, in up to 60 characters." }
+  shape = read_shape(@profile, @length, @holes)
+  quantity = Quantity.of(unicode.trim(@quantity).to_int() else 0)
+    else fail Problem { field: "quantity", message: "Enter a quantity from 1 to {max_quantity}." }
+
+  Part { id, name, shape, quantity }
+}
+
+pub fn read_shape(typed_profile: Str, typed_length: Str, typed_holes: Str) -> Shape {
+  profile = read_profile(typed_profile)
+    else fail Problem { field: "profile", message: "Enter a profile such as IPE200 or W12X26." }
+  length = Length.of(unicode.trim(typed_length).to_int() else 0) else fail Problem {
+    field: "length",
+    message: "Enter a length in whole mm, from 1 to {max_length}.",
+  }
+
+  Shape { profile, length, holes: read_holes(typed_holes, length) }
+}
+
+fn read_holes(typed: Str, length: Length) -> List<Int> {
+  var holes = List<Int>()
+  for word in unicode.trim(typed).replace(";", " ").split(' ') {
+    check_commas(word.strip_suffix(",") else word, length)
+    for number in word.split(',') {
+      if not number.is_empty() { holes.push(read_hole(number, length)) }
+    }
+  }
+
+  if holes.size > max_holes { fail bad_holes("A part can have up to {max_holes} holes.") }
+  holes.sort()
+  if not is_ascending(holes) { fail bad_holes("Two holes are at the same position.") }
+  holes
+}
+
+fn read_hole(number: Str, length: Length) -> Int {
+  position =
+    number.to_int() else fail bad_holes("“{number.first_bytes(20)}” isn't a position in whole mm.")
+  if not (0 < position < length) {
+    fail bad_holes("A hole at {position} isn't within a {length} mm bar.")
+  }
+
+  position
+}
+
+// On a long enough bar, "1,200" could be either one hole or two, and a wrong guess would spoil it.
+fn check_commas(word: Str, length: Length) {
+  (thousands, some(rest)) = word.cut(',') else return
+  if rest.size == 3 and "{thousands}{rest}".to_int() is some(joined) and joined < length {
+    fail bad_holes("“{word}” could be one hole or two. Write “{joined}” or “{thousands}, {rest}”.")
+  }
+}
+
+fn bad_holes(message: Str) -> Problem { Problem { field: "holes", message } }

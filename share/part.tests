@@ -1,0 +1,46 @@
+import ./rework { Sketch }
+import ./shape { bar }
+
+pub fn typed(
+  name: Str,
+  length: Int,
+  holes: Str = "",
+  quantity: Int = 1,
+  profile: Str = "IPE200",
+) -> TypedPart {
+  TypedPart { name, profile, length: "{length}", holes, quantity: "{quantity}" }
+}
+
+test "holes may be in any order, with commas, semicolons or spaces between them" {
+  holes = each("50, 120, 5950", "5950 50  120", "50,120,5950", " 120; 50;5950, ", "50,120 5950")
+  expect read_shape("ipe 200", " 6000 ", holes) == bar(6000, [50, 120, 5950])
+}
+
+test "a hole that can't be drilled, or can't be read, is explained" {
+  (holes, message) = each(
+    ("6000", "A hole at 6000 isn't within a 6000 mm bar."),
+    ("0", "A hole at 0 isn't within a 6000 mm bar."),
+    ("50, 70, 50", "Two holes are at the same position."),
+    ("50.5", "“50.5” isn't a position in whole mm."),
+    ("50, 1,200, 3000", "“1,200” could be one hole or two. Write “1200” or “1, 200”."),
+  )
+  expect read_shape("IPE200", "6000", holes) fails e and e == Problem { field: "holes", message }
+}
+
+test "a part can have 100 holes, but no more" {
+  expect read_shape("IPE200", "6000", list_positions(List.filled_by(100, i => i + 1))).holes.size
+    == 100
+  expect read_shape("IPE200", "6000", list_positions(List.filled_by(101, i => i + 1))) fails _
+}
+
+test "a mistake names its field" {
+  expect typed(" ", 6000).to_part("1") fails e and e.field == "name"
+  expect typed("A", 6000, profile: "").to_part("1") fails e and e.field == "profile"
+  expect typed("A", each(0, 50_001)).to_part("1") fails e and e.field == "length"
+  expect typed("A", 6000, quantity: each(0, 10_000)).to_part("1") fails e and e.field == "quantity"
+}
+
+test "a part reads back from its form" (sketch: Sketch, quantity: Quantity) {
+  part = Part { id: "1", name: "Joist", shape: sketch.shape(), quantity }
+  expect part.typed().to_part("1") == part
+}

@@ -1,0 +1,61 @@
+// A job's draft list, which drafters change. The shop sees none of it until it's issued.
+import calls { Edit, Seen }
+import unicode
+import server/backend { Tx, User }
+import ../share/part { Part, TypedPart }
+import ./access
+import ./state { DraftList, State, max_parts }
+
+export query list(user: User, db: State, job_id: Text) -> List<Part> {
+  access.draft(db, user, job_id, :see_drafts).parts
+}
+
+export mutation add(user: User, edit db: State, edit tx: Tx, job_id: Text, typed: TypedPart) {
+  var draft = access.draft(db, user, job_id, :draft)
+  part = read_part(typed, tx.new_id())
+  check_name_is_free(draft, part)
+  save(edit db, job_id, draft, draft.parts + [part])
+}
+
+export mutation update(
+  user: User,
+  edit db: State,
+  job_id: Text,
+  part_id: Text,
+  change: Edit<TypedPart>,
+) -> TypedPart {
+  draft = access.draft(db, user, job_id, :draft)
+  saved = draft.parts.first_where(it => it.id == part_id)
+    else fail calls.not_found("Someone has removed that part.")
+  part = read_part(change.over(saved.typed()), part_id)
+  check_name_is_free(draft, part)
+  save(edit db, job_id, draft, draft.parts.map(it => if it.id == part_id { part } else { it }))
+  part.typed()
+}
+
+export mutation remove(user: User, edit db: State, job_id: Text, seen: Seen<Part>) {
+  draft = access.draft(db, user, job_id, :draft)
+  saved = draft.parts.first_where(it => it.id == seen.value.id) else return
+  seen.check_unchanged(saved)
+  save(edit db, job_id, draft, draft.parts.filter(it => it.id != saved.id))
+}
+
+fn read_part(typed: TypedPart, id: Str) -> Part {
+  typed.to_part(id) catch problem { fail calls.invalid(problem.message, field: problem.field) }
+}
+
+fn check_name_is_free(draft: DraftList, part: Part) {
+  key = unicode.name_key(part.name)
+  if draft.parts.any(other => other.id != part.id and unicode.name_key(other.name) == key) {
+    fail calls.invalid("Another part has that name.", field: "name")
+  }
+}
+
+fn save(edit db: State, job_id: Str, draft: DraftList, parts: List<Part>) {
+  if parts == draft.parts { return }
+  if parts.size > max_parts {
+    fail calls.invalid("A job can have up to {max_parts} parts. Put the rest in another.")
+  }
+
+  db.put_draft(job_id, DraftList { parts, version: draft.version + 1 })
+}

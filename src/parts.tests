@@ -1,0 +1,63 @@
+import tasks
+import server/scenarios
+import ../share/part { typed }
+import ./main { play }
+import ./plant { new_plant }
+
+with scenarios
+
+test "a drafter adds, changes and removes parts" {
+  play(() => {
+    plant = new_plant()
+    plant.add(typed("Joist", 6000, "5950 50", profile: "ipe 200"))
+    plant.add(typed("Post", 3000))
+    plant.add(typed("Brace", 2000))
+    plant.change(typed("Post", 3100, quantity: 4))
+    plant.remove("Brace")
+    expect plant.parts().map(it => it.typed())
+      == [typed("Joist", 6000, "50, 5950"), typed("Post", 3100, quantity: 4)]
+    expect plant.add(typed("joist", 100)) fails e and e.message == "Another part has that name."
+  })
+}
+
+test "a screen that's out of date can't overwrite or remove a part" {
+  play(() => {
+    plant = new_plant()
+    plant.add(typed("Joist", 6000))
+    stale = plant.part("Joist")
+    plant.change(typed("Joist", 5800))
+
+    overwrite =
+      Server.parts.update(plant.job, stale.id, Edit.of(stale.typed(), typed("Joist", 6100)))
+    expect plant.drafter.send(overwrite) fails e and e.code == "changed_elsewhere"
+    expect plant.drafter.send(Server.parts.remove(plant.job, Seen.of(stale))) fails e
+      and e.code == "changed_elsewhere"
+    plant.remove("Joist")
+    expect plant.drafter.send(overwrite) fails e and e.message == "Someone has removed that part."
+  })
+}
+
+test "parts that are added at once are all kept" {
+  play(() => {
+    plant = new_plant()
+    _ = tasks.map_index(
+      4,
+      i => plant.drafter.post_call(Server.parts.add(plant.job, typed("J{i}", 6000))),
+    )
+    expect plant.parts().map(it => Text(it.name)).sorted() == ["J0", "J1", "J2", "J3"]
+  })
+}
+
+test "a checker can read a draft but not change it, and the shop can do neither" {
+  play(() => {
+    plant = new_plant()
+    plant.add(typed("Joist", 6000))
+    expect plant.checker.send(Server.parts.list(plant.job)).size == 1
+    expect plant.worker.send(Server.parts.list(plant.job)) fails e
+      and e.message == "The shop sees a list once a checker has issued it."
+    for person in [copy plant.checker, copy plant.worker] {
+      expect person.send(Server.parts.add(plant.job, typed("Post", 3000))) fails e
+        and e.kind is :forbidden
+    }
+  })
+}
