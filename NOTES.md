@@ -51,3 +51,8 @@ The shop's counts:
   catalog, so UB203X133X25 and 203X133X25UB are different profiles.
 - A position such as "1,200", which could be one hole or two, is refused.
 - No two jobs have the same name, and nor do two parts of one job.
+- A shape gets the next mark (B1, B2 and so on) when it's first issued, and keeps it if it comes back
+  later. Until then a draft calls it "New 1", "New 2" and so on.
+- A mark is drawn the way round that has its holes nearer the left end.
+- A list can be issued only if it has changed. An emptied list can be, which cancels the job's parts.
+- The shop doesn't see a job until its first revision is issued.

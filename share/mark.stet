@@ -1,10 +1,23 @@
 // A piece mark, and the shape that it stands for.
+import ./part { Part }
 import ./shape { Shape }
 
-// Marks are numbered from 1, across the whole plant.
+// Issued marks are numbered from 1, across the whole plant.
 pub type Mark = distinct Int
 
+// A shape gets its mark when it's first issued. Until then a draft shows a placeholder, so that
+// nobody writes down a number that later goes to another shape.
+pub fn Mark.placeholder(number: Int) -> Mark { Mark(-number) }
+
+pub fn Mark.is_issued(self) -> Bool { Int(self) > 0 }
+
 // What's written on the steel, such as B12.
-pub fn Mark.label(self) -> Text { "B{Int(self)}" }
+pub fn Mark.label(self) -> Text {
+  if @is_issued() { "B{Int(self)}" } else { "New {-Int(self)}" }
+}
 
 pub data Design { mark: Mark, shape: Shape }
+
+pub data MarkedPart { part: Part, mark: Mark }
+
+pub fn MarkedPart.design(self) -> Design { Design { mark: @mark, shape: @part.shape.standard() } }

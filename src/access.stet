@@ -25,12 +25,17 @@ table refusal(action: Action) -> Str {
 // The jobs that the user may see, with their ids.
 pub fn jobs(db: State, user: User) -> List<(Text, Job)> {
   permit(user, :see_issued)
-  db.jobs.all().to_list()
+  db.jobs.all().to_list().filter(((id, _)) => may_see_job(db, user, id))
 }
 
 pub fn job(db: State, user: User, id: Str, action: Action) -> Job {
   permit(user, action)
+  if not may_see_job(db, user, id) { fail no_such_job() }
   db.jobs.get(id) else fail no_such_job()
+}
+
+fn may_see_job(db: State, user: User, id: Str) -> Bool {
+  may(user, :see_drafts) or db.revision_count(id) > 0
 }
 
 // This is the only way for a query or a mutation to look inside a draft.

@@ -12,6 +12,7 @@ test "each route keeps users apart" with scenarios {
   access_test.run(play, set_up_users, [
     :shared("/_calls/account/join"),
     :shared("/_calls/reset/*"),
+    :shared("/_calls/checking/*"),
     :shared("/_calls/jobs/*"),
     :shared("/_calls/parts/*"),
   ])
@@ -32,13 +33,14 @@ test "only an admin can tell what a member's email address is" with scenarios {
   })
 }
 
-// What each role may use is listed after `except`, so that a route that's added later is tested
-// too.
-const refused_to_newcomers =
-  "/_calls/* except /_calls/account/* /_calls/reset/* /_calls/session /_calls/sign_out"
+const for_anyone = "/_calls/account/* /_calls/reset/* /_calls/session /_calls/sign_out"
+const reading_issued = "/_calls/jobs/list"
+const reading_drafts = "{reading_issued} /_calls/parts/list /_calls/checking/proposal"
+const drafting = "/_calls/jobs/* /_calls/parts/*"
+const issuing = "/_calls/checking/issue"
 
-const refused_to_shop = "{refused_to_newcomers} /_calls/jobs/list"
-const refused_to_checkers = "{refused_to_shop} /_calls/parts/list"
+// A role is refused whatever isn't listed for it, so a route that's added later is tested too.
+fn all_but(allowed: Str) -> Text { "/_calls/* except {for_anyone} {allowed}" }
 
 // This is called for each of two users, on one server.
 fn set_up_users(name: Str) -> Customer {
@@ -54,9 +56,10 @@ fn set_up_users(name: Str) -> Customer {
     staff_only: ["/_calls/people/*"],
     refused: [
       (signed_out, "/_calls/account/me"),
-      (newcomer, refused_to_newcomers),
-      (checker, refused_to_checkers),
-      (worker, refused_to_shop),
+      (newcomer, all_but("")),
+      (drafter, all_but("{reading_drafts} {drafting}")),
+      (checker, all_but("{reading_drafts} {issuing}")),
+      (worker, all_but(reading_issued)),
     ],
     leavers: [(leaver, admin.new_call(Server.people.set_disabled(leaver_id, true)))],
   }

@@ -2,12 +2,14 @@
 import calls { Edit, Seen }
 import unicode
 import server/backend { Tx, User }
+import ../share/mark { MarkedPart }
 import ../share/part { Part, TypedPart }
 import ./access
+import ./marking
 import ./state { DraftList, State, max_parts }
 
-export query list(user: User, db: State, job_id: Text) -> List<Part> {
-  access.draft(db, user, job_id, :see_drafts).parts
+export query list(user: User, db: State, job_id: Text) -> List<MarkedPart> {
+  marking.preview(db, access.draft(db, user, job_id, :see_drafts).parts)
 }
 
 export mutation add(user: User, edit db: State, edit tx: Tx, job_id: Text, typed: TypedPart) {

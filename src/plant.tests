@@ -2,6 +2,7 @@
 import calls { Edit, Seen }
 import server/scenarios { TestClient }
 import ../share/part { Part, TypedPart }
+import ./checking { Version }
 import ./jobs
 import ./parts
 import ./people { invited }
@@ -14,7 +15,7 @@ pub fn new_plant() -> Plant {
   Plant { drafter, checker: invited("chris", :checker).0, worker: invited("sam", :shop).0, job }
 }
 
-pub fn Plant.parts(self) -> List<Part> { @drafter.send(Server.parts.list(@job)) }
+pub fn Plant.parts(self) -> List<Part> { @drafter.send(Server.parts.list(@job)).map(it => it.part) }
 
 pub fn Plant.part(self, name: Str) -> Part {
   copy (@parts().first_where(it => it.name == name) else panic("no part has that name"))
@@ -30,4 +31,12 @@ pub fn Plant.change(self, part: TypedPart) {
 
 pub fn Plant.remove(self, name: Str) {
   @drafter.send(Server.parts.remove(@job, Seen.of(@part(name))))
+}
+
+pub fn Plant.seen_draft(self) -> Seen<Version> {
+  Seen.of(@checker.send(Server.checking.proposal(@job)).version)
+}
+
+pub fn Plant.issue(self, note: checking.Note = "") {
+  @checker.send(Server.checking.issue(@seen_draft(), note))
 }

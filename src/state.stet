@@ -5,7 +5,9 @@ import server/members
 import server/private_rows { Private }
 import server/saved_state
 import server/store
-import ../share/part { Part }
+import ../share/mark { Mark, MarkedPart }
+import ../share/part { Part, list_positions }
+import ../share/shape { Shape }
 import ./roles { Role }
 
 // A form shows the message that follows each `where`.
@@ -29,14 +31,45 @@ pub const max_parts = 2_000
 // A job's parts as the drafters now have them. `version` goes up with each change.
 pub data DraftList { parts: List<Part> = [], version: Int = 0 }
 
+pub type Note = Text where it.char_count() <= 500, "Keep it to 500 characters."
+
+// A job's parts as a checker issued them.
+pub data Revision { parts: List<MarkedPart>, note: Note, issued_by: Text, issued_at: Moment }
+
+// What a mark means, and since when.
+pub data IssuedMark { shape: Shape, issued_at: Moment }
+
+pub data MarkIndexes { shape: store.Index<Text> }
+
+// The index is unique, so matching shapes can't have two marks.
+pub MarkIndexes is store.Indexes<Mark, IssuedMark> {
+  fn add_keys(edit self, _mark: Mark, issued: IssuedMark) {
+    @shape.add_unique(shape_key(issued.shape))
+  }
+}
+
+pub fn shape_key(shape: Shape) -> Text {
+  "{shape.profile} {shape.length} {list_positions(shape.standard().holes)}"
+}
+
 pub type State {
   // By user id. Show these to others, and not email addresses.
   pub names: store.Table<Text, UserName> = store.Table(),
   pub jobs: store.Table<Text, Job, store.InMemory, JobIndexes> = store.Table(),  // by id
   pub drafts: store.Table<Text, Private<DraftList>> = store.Table(),             // by job id
+  pub marks: store.Table<Mark, IssuedMark, store.InMemory, MarkIndexes> = store.Table(),
+  // by job id and number, from 1
+  pub revisions: store.Table<(Text, Int), Revision> = store.Table(),
 }
 
 pub State is store.Tables
+
+pub fn State.revision_count(self, job_id: Str) -> Int { @revisions.count_under(job_id) }
+
+// The list that the shop is working to, which is empty until the first is issued.
+pub fn State.issued_parts(self, job_id: Str) -> List<MarkedPart> {
+  @revisions.get((job_id, @revision_count(job_id)))?.parts else []
+}
 
 // Drafts belong to the drawing office as a whole, and access.stet says who is in that.
 pub const drawing_office = "drawing office"
@@ -66,7 +99,7 @@ pub State is saved_state.Stored {
   // This runs after every change, and if a rule is broken, nothing is saved. Each rule that has a
   // `proved require` is also proved of every mutation.
   fn rules(before: State, after: State, edit tx: saved_state.Tx) {
-    State { names, jobs, drafts } = after
+    State { names, jobs, drafts, marks, revisions } = after
     role = roles.with_rank(tx.role)
 
     only_own_name = names.all_changes(before.names, (member_id, _, _) => member_id == tx.user_id)
@@ -84,5 +117,36 @@ pub State is saved_state.Stored {
     kept_parts =
       tx.keeps_rule("only a drafter changes parts", same_parts or roles.may(role, :draft))
     proved require kept_parts
+
+    marks_are_fixed = marks.all_old_rows(before.marks, _ => false)
+    kept_marks =
+      tx.keeps_rule("a mark never changes its shape, and is never removed", marks_are_fixed)
+    proved require kept_marks
+
+    revisions_are_fixed = revisions.all_old_rows(before.revisions, _ => false)
+    kept_revisions = tx.keeps_rule("an issued revision never changes", revisions_are_fixed)
+    proved require kept_revisions
+
+    may_issue = roles.may(role, :issue)
+    by_checker = marks.all_changes(before.marks, (_, _, _) => may_issue)
+      and revisions.all_new_values(
+        before.revisions,
+        it => it.issued_by,
+        id => id == tx.user_id and may_issue,
+      )
+    kept_issuers = tx.keeps_rule("only a checker issues, and in their own name", by_checker)
+    proved require kept_issuers
+  }
+
+  // These are true of all the rows. They're tested at every change, and when a new build starts.
+  fn invariants(before: State, after: State, edit checks: saved_state.Checks) {
+    State { marks, revisions, .. } = after
+
+    marks_fit = revisions.all_changes(before.revisions, (_, _, revision) => {
+      issued = revision else return true
+      issued.parts.all(it => marks.get(it.mark)?.shape == it.part.shape.standard())
+    })
+
+    checks.guard_rule("an issued part has its mark's shape", marks_fit)
   }
 }

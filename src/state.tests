@@ -6,10 +6,24 @@ fn joist() -> Part {
   Part { id: "1", name: "Joist", shape: bar(6000, [50]), quantity: 4 }
 }
 
+fn joists_as(mark: Int, issued_by: Str = "ann") -> Revision {
+  Revision {
+    parts: [MarkedPart { part: joist(), mark: Mark(mark) }],
+    note: "",
+    issued_by,
+    issued_at: Moment.epoch(),
+  }
+}
+
+fn mark_for(shape: Shape) -> IssuedMark { IssuedMark { shape, issued_at: Moment.epoch() } }
+
 fn sample_state() -> State {
   var sample = State {}
   sample.jobs.insert("barn", Job { name: "Barn" })
   sample.put_draft("barn", DraftList { parts: [joist()] })
+  sample.marks.insert(Mark(1), mark_for(bar(6000, [50])))
+  sample.marks.insert(Mark(2), mark_for(bar(5800, [50])))
+  sample.revisions.insert(("barn", 1), joists_as(1))
   sample
 }
 
@@ -39,4 +53,25 @@ test "only a drafter adds or renames a job" {
 test "only a drafter changes parts" {
   expect who_may(db => db.put_draft("barn", DraftList {})) == [:drafter, :admin]
   expect who_may(db => db.drafts.remove("barn")) == [:drafter, :admin]
+}
+
+test "a mark never changes its shape, and is never removed, even if no list has it" {
+  expect who_may(db => db.marks.put(Mark(2), mark_for(bar(5700, [50])))) == []
+  expect who_may(db => db.marks.remove(Mark(2))) == []
+}
+
+test "an issued revision never changes" {
+  expect who_may(db => db.revisions.put(("barn", 1), Revision { ..joists_as(1), parts: [] })) == []
+  expect who_may(db => db.revisions.remove(("barn", 1))) == []
+}
+
+test "only a checker issues, and in their own name" {
+  expect who_may(db => db.marks.put(Mark(3), mark_for(bar(100)))) == [:checker, :admin]
+  expect who_may(db => db.revisions.put(("barn", 2), joists_as(1))) == [:checker, :admin]
+  expect who_may(db => db.revisions.put(("barn", 2), joists_as(1, issued_by: "bo"))) == []
+}
+
+test "an issued part has its mark's shape" {
+  wrong = joists_as(each(2, 3))
+  expect who_may(db => db.revisions.put(("barn", 2), wrong)) == []
 }

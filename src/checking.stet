@@ -1,0 +1,49 @@
+// Checking a draft, and issuing it to the shop as the job's next revision.
+import calls { Seen }
+import server/backend { Tx, User }
+import ../share/changes { Change }
+import ./access
+import ./marking
+import ./state { DraftList, Revision, State }
+
+pub type Note = state.Note
+
+// Stands for a whole draft as someone saw it.
+pub data Version { key job_id: Text, number: Int }
+
+// What issuing a draft would do.
+pub data Proposal { version: Version, revision: Int, changes: List<Change> }
+
+export query proposal(user: User, db: State, job_id: Text) -> Proposal {
+  draft = access.draft(db, user, job_id, :see_drafts)
+  Proposal {
+    version: Version { job_id, number: draft.version },
+    revision: db.revision_count(job_id) + 1,
+    changes: unissued_changes(db, job_id, draft),
+  }
+}
+
+pub fn unissued_changes(db: State, job_id: Str, draft: DraftList) -> List<Change> {
+  changes.between(db.issued_parts(job_id), marking.preview(db, draft.parts))
+}
+
+export mutation issue(user: User, edit db: State, edit tx: Tx, seen: Seen<Version>, note: Note) {
+  job_id = seen.value.job_id
+  draft = access.draft(db, user, job_id, :issue)
+  check_can_decide(db, draft, seen)
+
+  parts = marking.assign(edit db, draft.parts, tx.now)
+  revision = Revision { parts, note, issued_by: user.id, issued_at: tx.now }
+  db.revisions.insert((job_id, db.revision_count(job_id) + 1), revision)
+  db.put_draft(job_id, DraftList { parts: draft.parts, version: draft.version + 1 })
+}
+
+fn check_can_decide(db: State, draft: DraftList, seen: Seen<Version>) {
+  job_id = seen.value.job_id
+  if unissued_changes(db, job_id, draft).is_empty() {
+    fail calls.invalid("This list has no changes that are waiting to be issued.")
+  }
+
+  message = "The list has changed since you saw it. Look over it again first."
+  seen.check_unchanged(Version { job_id, number: draft.version }, message)
+}
