@@ -56,3 +56,8 @@ The shop's counts:
 - A mark is drawn the way round that has its holes nearer the left end.
 - A list can be issued only if it has changed. An emptied list can be, which cancels the job's parts.
 - The shop doesn't see a job until its first revision is issued.
+- The shop can record any work that could have been done on a mark that the job has ever been issued,
+  even if the plan doesn't call for it. The plan then says what to do with any extra pieces.
+- If a mark's count or the job's revision has changed since a worker saw it, their record is refused
+  once, so that they can look before they send it again.
+- An entry can be undone by any shop worker, while the pieces that it added are still on hand.

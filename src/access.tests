@@ -15,6 +15,7 @@ test "each route keeps users apart" with scenarios {
     :shared("/_calls/checking/*"),
     :shared("/_calls/jobs/*"),
     :shared("/_calls/parts/*"),
+    :shared("/_calls/shop/*"),
   ])
 }
 
@@ -34,7 +35,7 @@ test "only an admin can tell what a member's email address is" with scenarios {
 }
 
 const for_anyone = "/_calls/account/* /_calls/reset/* /_calls/session /_calls/sign_out"
-const reading_issued = "/_calls/jobs/list"
+const reading_issued = "/_calls/jobs/list /_calls/shop/worklist /_calls/shop/log"
 const reading_drafts = "{reading_issued} /_calls/parts/list /_calls/checking/proposal"
 const drafting = "/_calls/jobs/* /_calls/parts/*"
 const issuing = "/_calls/checking/issue"
@@ -59,7 +60,7 @@ fn set_up_users(name: Str) -> Customer {
       (newcomer, all_but("")),
       (drafter, all_but("{reading_drafts} {drafting}")),
       (checker, all_but("{reading_drafts} {issuing}")),
-      (worker, all_but(reading_issued)),
+      (worker, all_but("{reading_issued} /_calls/shop/*")),
     ],
     leavers: [(leaver, admin.new_call(Server.people.set_disabled(leaver_id, true)))],
   }

@@ -4,7 +4,7 @@ import server/backend { Tx, User }
 import ../share/changes { Change }
 import ./access
 import ./marking
-import ./state { DraftList, Revision, State }
+import ./state { DraftList, Revision, State, Stock }
 
 pub type Note = state.Note
 
@@ -33,6 +33,10 @@ export mutation issue(user: User, edit db: State, edit tx: Tx, seen: Seen<Versio
   check_can_decide(db, draft, seen)
 
   parts = marking.assign(edit db, draft.parts, tx.now)
+  for marked in parts {
+    if not db.stock.has((job_id, marked.mark)) { db.stock.insert((job_id, marked.mark), Stock {}) }
+  }
+
   revision = Revision { parts, note, issued_by: user.id, issued_at: tx.now }
   db.revisions.insert((job_id, db.revision_count(job_id) + 1), revision)
   db.put_draft(job_id, DraftList { parts: draft.parts, version: draft.version + 1 })

@@ -1,11 +1,14 @@
 // What most scenes start from: a job, and a person in each role.
 import calls { Edit, Seen }
 import server/scenarios { TestClient }
-import ../share/part { Part, TypedPart }
+import ../share/mark { Mark }
+import ../share/part { Part, Quantity, TypedPart, typed }
+import ../share/work { Operation }
 import ./checking { Version }
 import ./jobs
 import ./parts
 import ./people { invited }
+import ./shop { Pile }
 
 pub data Plant { drafter: TestClient, checker: TestClient, worker: TestClient, job: Text }
 
@@ -13,6 +16,20 @@ pub fn new_plant() -> Plant {
   (drafter, _) = invited("dana", :drafter)
   job = drafter.send(Server.jobs.add("Barn"))
   Plant { drafter, checker: invited("chris", :checker).0, worker: invited("sam", :shop).0, job }
+}
+
+// Its job has been issued six joists, as B1.
+pub fn issued_plant() -> Plant {
+  plant = new_plant()
+  plant.add(typed("Joist", 6000, "50, 5950", quantity: 6))
+  plant.issue()
+  plant
+}
+
+// Issues a revision in which the joists are B2.
+pub fn Plant.shorten_joists(self) {
+  @change(typed("Joist", 5800, "50, 5750", quantity: 6))
+  @issue("The wall moved.")
 }
 
 pub fn Plant.parts(self) -> List<Part> { @drafter.send(Server.parts.list(@job)).map(it => it.part) }
@@ -39,4 +56,19 @@ pub fn Plant.seen_draft(self) -> Seen<Version> {
 
 pub fn Plant.issue(self, note: checking.Note = "") {
   @checker.send(Server.checking.issue(@seen_draft(), note))
+}
+
+pub fn Plant.seen_pile(self, mark: Int) -> Seen<Pile> {
+  worklist = @worker.send(Server.shop.worklist(@job))
+  on_hand = worklist.plan.lines.first_where(it => it.design.mark == Mark(mark))?.on_hand else 0
+  Seen.of(Pile { job_id: @job, mark: Mark(mark), revision: worklist.revision, on_hand })
+}
+
+pub fn Plant.record(self, mark: Int, operation: Operation, count: Quantity) {
+  @worker.send(Server.shop.record(@seen_pile(mark), operation, count))
+}
+
+// How many of each of the job's marks are on hand.
+pub fn Plant.counts(self) -> List<Int> {
+  @worker.send(Server.shop.worklist(@job)).plan.lines.map(line => Int(line.on_hand))
 }

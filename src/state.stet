@@ -1,5 +1,7 @@
 // What the server saves, and the rules that it follows. Rows are held in memory, and each change is
 // synced to a log on disk before the reply is sent.
+part ledger
+
 import unicode
 import server/members
 import server/private_rows { Private }
@@ -8,6 +10,7 @@ import server/store
 import ../share/mark { Mark, MarkedPart }
 import ../share/part { Part, list_positions }
 import ../share/shape { Shape }
+import ../share/work { Work }
 import ./roles { Role }
 
 // A form shows the message that follows each `where`.
@@ -60,9 +63,19 @@ pub type State {
   pub marks: store.Table<Mark, IssuedMark, store.InMemory, MarkIndexes> = store.Table(),
   // by job id and number, from 1
   pub revisions: store.Table<(Text, Int), Revision> = store.Table(),
+
+  // By job id and the entry's id.
+  pub log: store.Table<(Text, Text), Entry, store.InMemory, EntryIndexes> = store.Table(),
+
+  // A job has a row for each mark that it has ever been issued.
+  pub stock: store.Table<(Text, Mark), Stock> = store.Table(),
 }
 
 pub State is store.Tables
+
+pub fn State.shape_of(self, mark: Mark) -> Shape {
+  @marks.get(mark)?.shape else panic("an issued mark is never removed")
+}
 
 pub fn State.revision_count(self, job_id: Str) -> Int { @revisions.count_under(job_id) }
 
@@ -99,7 +112,7 @@ pub State is saved_state.Stored {
   // This runs after every change, and if a rule is broken, nothing is saved. Each rule that has a
   // `proved require` is also proved of every mutation.
   fn rules(before: State, after: State, edit tx: saved_state.Tx) {
-    State { names, jobs, drafts, marks, revisions } = after
+    State { names, jobs, drafts, marks, revisions, log, stock: _ } = after
     role = roles.with_rank(tx.role)
 
     only_own_name = names.all_changes(before.names, (member_id, _, _) => member_id == tx.user_id)
@@ -136,6 +149,17 @@ pub State is saved_state.Stored {
       )
     kept_issuers = tx.keeps_rule("only a checker issues, and in their own name", by_checker)
     proved require kept_issuers
+
+    log_is_fixed = log.all_old_rows(before.log, _ => false)
+    kept_log = tx.keeps_rule("a log entry is never changed or removed", log_is_fixed)
+    proved require kept_log
+
+    may_record = roles.may(role, :record)
+    by_worker =
+      log.all_new_values(before.log, it => it.worker_id, id => id == tx.user_id and may_record)
+    kept_workers =
+      tx.keeps_rule("only a shop worker records work, and in their own name", by_worker)
+    proved require kept_workers
   }
 
   // These are true of all the rows. They're tested at every change, and when a new build starts.
@@ -148,5 +172,9 @@ pub State is saved_state.Stored {
     })
 
     checks.guard_rule("an issued part has its mark's shape", marks_fit)
+
+    kept_counts =
+      checks.keeps_rule("a count is what the log adds up to", counts_follow_log(before, after))
+    proved require kept_counts
   }
 }

@@ -1,5 +1,6 @@
 // These tests break each rule on purpose. The mutations never do, so nothing else would notice if a
 // rule were weakened or removed.
+import ../share/part { Quantity }
 import ../share/shape { bar }
 
 fn joist() -> Part {
@@ -17,6 +18,15 @@ fn joists_as(mark: Int, issued_by: Str = "ann") -> Revision {
 
 fn mark_for(shape: Shape) -> IssuedMark { IssuedMark { shape, issued_at: Moment.epoch() } }
 
+fn joists_made(count: Quantity, worker_id: Str = "ann") -> Entry {
+  Entry {
+    job_id: "barn",
+    work: Work { mark: Mark(1), operation: :made, count },
+    worker_id,
+    at: Moment.epoch(),
+  }
+}
+
 fn sample_state() -> State {
   var sample = State {}
   sample.jobs.insert("barn", Job { name: "Barn" })
@@ -24,6 +34,7 @@ fn sample_state() -> State {
   sample.marks.insert(Mark(1), mark_for(bar(6000, [50])))
   sample.marks.insert(Mark(2), mark_for(bar(5800, [50])))
   sample.revisions.insert(("barn", 1), joists_as(1))
+  sample.add_entry("1", joists_made(3))
   sample
 }
 
@@ -74,4 +85,27 @@ test "only a checker issues, and in their own name" {
 test "an issued part has its mark's shape" {
   wrong = joists_as(each(2, 3))
   expect who_may(db => db.revisions.put(("barn", 2), wrong)) == []
+}
+
+test "a log entry is never changed or removed" {
+  expect who_may(db => db.log.put(("barn", "1"), Entry {
+    ..joists_made(3),
+    at: Moment.epoch() + 1h,
+  })) == []
+
+  expect who_may(db => {
+    db.log.remove(("barn", "1"))
+    db.stock.remove(("barn", Mark(1)))
+  }) == []
+}
+
+test "only a shop worker records work, and in their own name" {
+  expect who_may(db => db.add_entry("2", joists_made(1))) == [:shop, :admin]
+  expect who_may(db => db.add_entry("2", joists_made(1, worker_id: "bo"))) == []
+}
+
+test "a count is what the log adds up to" {
+  wrong = each(Stock { added: 4 }, Stock { added: 3, taken: 1 })
+  expect who_may(db => db.stock.put(("barn", Mark(1)), wrong)) == []
+  expect who_may(db => db.log.put(("barn", "2"), joists_made(1))) == []
 }

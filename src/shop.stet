@@ -1,0 +1,139 @@
+// What the shop has to do for a job, and its record of what it has done.
+import calls { Seen }
+import server/backend { Tx, User }
+import ../share/mark { Mark }
+import ../share/part { Quantity }
+import ../share/plan { Plan }
+import ../share/rework
+import ../share/work { Operation, Work }
+import ./access
+import ./account
+import ./planner
+import ./state { Entry, State }
+import ./tallies
+
+// `revision` is 0 if the job hasn't been issued.
+pub data Worklist { revision: Int, plan: Plan }
+
+export query worklist(user: User, db: State, job_id: Text) -> Worklist {
+  _ = access.job(db, user, job_id, :see_issued)
+  Worklist {
+    revision: db.revision_count(job_id),
+    plan: planner.plan(tallies.for_list(db, job_id, db.issued_parts(job_id))),
+  }
+}
+
+// One mark's pieces, as a worker saw them. If their count has changed since, a workmate may have
+// recorded the very same pieces, and if the revision has, the work may no longer be wanted.
+pub data Pile { job_id: Text, key mark: Mark, revision: Int, on_hand: Int }
+
+// This takes any work that could have been done, and not only what the plan suggests, since steel
+// that was cut just before a revision is no less real.
+export mutation record(
+  user: User,
+  edit db: State,
+  edit tx: Tx,
+  seen: Seen<Pile>,
+  operation: Operation,
+  count: Quantity,
+) {
+  Pile { job_id, mark, .. } = seen.value
+  _ = access.job(db, user, job_id, :record)
+  check_is_on_job(db, job_id, mark)
+  if operation is :reworked(into) { check_can_rework(db, job_id, mark, into) }
+  check_is_current(db, seen)
+
+  work = Work { mark, operation, count }
+  enter(edit db, tx.new_id(), Entry { job_id, work, worker_id: user.id, at: tx.now })
+}
+
+export mutation undo(user: User, edit db: State, edit tx: Tx, job_id: Text, entry_id: Text) {
+  _ = access.job(db, user, job_id, :record)
+  mistake = db.log.get((job_id, entry_id)) else fail calls.not_found("There's no such entry.")
+  if mistake.undoes is not none {
+    fail calls.invalid("An undo can't be undone. Record the work again.")
+  }
+
+  if is_undone(db, entry_id) { fail calls.invalid("That has already been undone.") }
+  enter(edit db, tx.new_id(), Entry { ..mistake, undoes: entry_id, worker_id: user.id, at: tx.now })
+}
+
+fn enter(edit db: State, id: Str, entry: Entry) {
+  if entry.takes_from() is some(mark) {
+    (on_hand, count) = (db.on_hand(entry.job_id, mark), entry.work.count)
+    if on_hand < count {
+      fail calls.invalid("That takes {count} of {mark.label()}, but the shop has {on_hand}.")
+    }
+  }
+
+  db.add_entry(id, entry)
+}
+
+fn check_is_on_job(db: State, job_id: Str, mark: Mark) {
+  if not db.stock.has((job_id, mark)) {
+    fail calls.invalid("That mark has never been issued for this job.")
+  }
+}
+
+fn check_can_rework(db: State, job_id: Str, from: Mark, into: Mark) {
+  check_is_on_job(db, job_id, into)
+  if from == into or rework.find(db.shape_of(from), db.shape_of(into)) is none {
+    fail calls.invalid("{from.label()} can't be cut and drilled into {into.label()}.")
+  }
+}
+
+fn check_is_current(db: State, seen: Seen<Pile>) {
+  Pile { job_id, mark, .. } = seen.value
+  now = Pile {
+    job_id,
+    mark,
+    revision: db.revision_count(job_id),
+    on_hand: db.on_hand(job_id, mark),
+  }
+
+  message: Text = if now.revision != seen.value.revision {
+    "Revision {now.revision} has just been issued. Look at it before you record this."
+  } else {
+    "Someone has just recorded {mark.label()}, so there are {now.on_hand} on hand. Check that yours aren't the same pieces."
+  }
+
+  seen.check_unchanged(now, message)
+}
+
+// ## The log
+
+pub data LogItem {
+  key id: Text,
+  work: Work,
+  worker: Text,
+  at: Moment,
+  is_undo: Bool,
+  is_undone: Bool,
+}
+
+// `next` is what to pass as `before` for the following page, if there is one.
+pub data LogPage { items: List<LogItem>, next: Text? }
+
+const page_size = 50
+
+// Gives the newest entries first.
+export query log(user: User, db: State, job_id: Text, before: Text?) -> LogPage {
+  _ = access.job(db, user, job_id, :see_issued)
+  page = db.log.all()
+    .under(job_id)
+    .reversed()
+    .page(before else "", page_size, ((_, id), entry) => LogItem {
+      id,
+      work: entry.work,
+      worker: account.name_of(db, entry.worker_id),
+      at: entry.at,
+      is_undo: entry.undoes is not none,
+      is_undone: is_undone(db, id),
+    })
+
+  LogPage { items: page.items, next: page.next }
+}
+
+fn is_undone(db: State, entry_id: Str) -> Bool {
+  db.log.find(it => it.undoes, entry_id) is not none
+}
