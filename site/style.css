@@ -5,7 +5,6 @@
 
 :root { --radius: 6px }
 
-.shell > main { max-width: 80rem }
 .me { color: inherit; text-decoration: none; line-height: 1.2; --gap: 0.5rem }
 .me small { display: block }
 .short-form { max-width: 28rem }
@@ -22,3 +21,15 @@
 .sign-in-again > .row { order: -1 }
 .sign-in-again::backdrop { background: var(--background) }
 fieldset[name=code] { display: contents }
+
+/* A mark looks like the yellow paint that it's written in. */
+.mark { display: inline-block; padding: 0.05em 0.5em; border: 1px solid #d9ab12; border-radius: 3px; background: #ffdc5e; color: #2b2300; font-family: ui-monospace, monospace; font-weight: 700; white-space: nowrap }
+.mark.placeholder { border: 1px dashed var(--muted-foreground); background: none; color: var(--muted-foreground) }
+
+dialog.roomy { width: 46rem }
+.part-fields { display: grid; grid-template-columns: 2fr 1.4fr 1fr 0.8fr; gap: 1rem }
+.preview { display: grid; place-items: center; min-height: 8.5rem; padding: 1rem 0.5rem; border-radius: var(--radius); background: var(--muted) }
+
+@media (max-width: 40rem) {
+  .part-fields { grid-template-columns: 1fr 1fr }
+}

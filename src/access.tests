@@ -35,7 +35,7 @@ test "only an admin can tell what a member's email address is" with scenarios {
 }
 
 const for_anyone = "/_calls/account/* /_calls/reset/* /_calls/session /_calls/sign_out"
-const reading_issued = "/_calls/jobs/list /_calls/shop/worklist /_calls/shop/log"
+const reading_issued = "/_calls/jobs/list /_calls/jobs/one /_calls/shop/worklist /_calls/shop/log"
 const reading_drafts = "{reading_issued} /_calls/parts/list /_calls/checking/proposal"
 const drafting = "/_calls/jobs/* /_calls/parts/*"
 const issuing = "/_calls/checking/issue"

@@ -14,6 +14,10 @@ export query list(user: User, db: State) -> List<JobSummary> {
   access.jobs(db, user).reversed().map(((id, job)) => JobSummary { id, name: job.name })
 }
 
+export query one(user: User, db: State, id: Text) -> JobSummary {
+  JobSummary { id, name: access.job(db, user, id, :see_issued).name }
+}
+
 export mutation add(user: User, edit db: State, edit tx: Tx, name: JobName) -> Text {
   access.permit(user, :draft)
   id = tx.new_id()

@@ -1,5 +1,6 @@
 // What most scenes start from: a job, and a person in each role.
 import calls { Edit, Seen }
+import test_tabs { BrowserTab, css }
 import server/scenarios { TestClient }
 import ../share/mark { Mark }
 import ../share/part { Part, Quantity, TypedPart, typed }
@@ -72,3 +73,6 @@ pub fn Plant.record(self, mark: Int, operation: Operation, count: Quantity) {
 pub fn Plant.counts(self) -> List<Int> {
   @worker.send(Server.shop.worklist(@job)).plan.lines.map(line => Int(line.on_hand))
 }
+
+// Each row of the table on the screen, with one space between its words.
+pub fn table_rows(tab: BrowserTab) -> List<Text> { tab.texts(css("tbody tr")) }

@@ -5,6 +5,7 @@ import site
 import ./layout { Entrance, Layout }
 import ./account_screen
 import ./jobs_screen
+import ./parts_screen
 import ./people_screen
 import ./reset_screens
 import ./sign_in { SignInForm }

@@ -1,6 +1,7 @@
 // The first screen, which lists the plant's jobs.
 import fields
 import icons { Icon }
+import router
 import extra/data_table { DataTable, column }
 import widgets/dialog
 import ../../src/account
@@ -28,7 +29,9 @@ view JobsScreen() at "/" in Shell {
     }
   </header>
   <DataTable table={@table} label="Jobs" empty="There are no jobs yet.">
-    view cell(row, _field) { <a class="row-link" href="/jobs/{row.id}">{row.name}</a> }
+    view cell(row, _field) {
+      <a class="row-link" href="/jobs/{row.id}/parts">{row.name}</a>
+    }
   </DataTable>
   if @is_adding { <NewJobDialog on.close={@is_adding = false}/> }
 }
@@ -38,8 +41,8 @@ view NewJobDialog(on.close) {
     <h2>"Add a job"</h2>
     <form
       on.submit={
-        _ = await Server.jobs.add(form)
-        on.close()
+        id = await Server.jobs.add(form)
+        router.push("/jobs/{id}/parts")
       }
     >
       <Field label="Job name" name="name" required autofocus autocomplete="off"/>

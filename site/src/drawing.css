@@ -1,0 +1,13 @@
+svg { display: block; overflow: visible; direction: ltr }
+.thumbnail { width: 11rem }
+.drawing { width: calc(100% - 2rem); max-width: 46rem; margin-inline: auto }
+
+.steel { fill: light-dark(#d5dde6, #3a4654); stroke: light-dark(#5b6b7d, #93a3b5) }
+.flange { stroke: light-dark(#5b6b7d, #93a3b5); stroke-width: 0.6 }
+.hole { fill: var(--background); stroke: var(--foreground) }
+.thumbnail .hole { fill: var(--foreground); stroke: none }
+.leader { stroke: var(--muted-foreground); stroke-width: 0.7 }
+
+text { fill: var(--foreground); font-size: 12px; font-variant-numeric: tabular-nums; text-anchor: middle }
+.length { font-size: 13px; font-weight: 600 }
+.upright { writing-mode: vertical-rl; text-anchor: start }

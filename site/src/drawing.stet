@@ -1,0 +1,95 @@
+// Drawings of a bar, to scale along its length. Across, everything is a percentage of the drawing's
+// width, so that holes and figures keep their size on any screen.
+import ../../share/part { list_positions }
+import ../../share/shape { Shape }
+
+// A small drawing with no figures, for a row of a table.
+pub view Thumbnail(shape: Shape) {
+  <svg class="thumbnail" height="20" role="img" aria-label={describe(shape)}>
+    <rect class="steel" x="0" y="2" width="100%" height="16"/>
+    for hole in shape.holes {
+      <circle class="hole" cx="{percent(hole, shape.length)}%" cy="10" r="1.5"/>
+    }
+  </svg>
+}
+
+pub view Drawing(shape: Shape) {
+  <svg class="drawing" height={height_for(shape)} role="img" aria-label={describe(shape)}>
+    <FinishedBar shape={shape} start={0} span={shape.length} new_holes={[]}/>
+  </svg>
+}
+
+// Draws `shape` from `start` millimeters along a drawing that's `span` millimeters wide.
+view FinishedBar(shape: Shape, start: Int, span: Int, new_holes: [Int]) {
+  live left = percent(start, span)
+  live right = percent(start + shape.length, span)
+  live centers = shape.holes.map(hole => percent(start + hole, span))
+  live figures = spread(@centers, if is_crowded(shape) { 4.0 } else { 10.0 })
+
+  <g>
+    <rect class="steel" x="{@left}%" y="32" width="{@right - @left}%" height="36"/>
+    for y in [37, 63] {
+      <line class="flange" x1="{@left}%" x2="{@right}%" y1={y} y2={y}/>
+    }
+    <line class="leader" x1="{@left}%" x2="{@right}%" y1="20" y2="20"/>
+    for i, x in [@left, @right] key i { <line class="leader" x1="{x}%" x2="{x}%" y1="14" y2="28"/> }
+    <text class="length" x="{(@left + @right) / 2.0}%" y="14">"{shape.length}"</text>
+    for i, hole in shape.holes key i {
+      <g class.new={new_holes.has(hole)}>
+        if @figures.get(i) is some(x) {
+          <line class="leader" x1="{@centers[i]}%" x2="{@centers[i]}%" y1="50" y2="73"/>
+          <line class="leader" x1="{@centers[i]}%" x2="{x}%" y1="73" y2="84"/>
+          <text
+            class="position"
+            class.upright={is_crowded(shape)}
+            x="{x}%"
+            y={if is_crowded(shape) { 87 } else { 98 }}
+          >
+            "{hole}"
+          </text>
+        }
+        <circle class="hole" cx="{@centers[i]}%" cy="50" r="3"/>
+      </g>
+    }
+  </g>
+}
+
+pub fn describe(shape: Shape) -> Text {
+  "{shape.profile}, {shape.length} mm, {describe_holes(shape)}"
+}
+
+pub fn describe_holes(shape: Shape) -> Text {
+  match shape.holes.size {
+    0 => "no holes"
+    1 => "a hole at {list_positions(shape.holes)}"
+    else => "holes at {list_positions(shape.holes)}"
+  }
+}
+
+// With this many holes, their figures only fit if they're turned on end.
+fn is_crowded(shape: Shape) -> Bool { shape.holes.size > 8 }
+
+fn height_for(shape: Shape) -> Int {
+  if shape.holes.is_empty() { 80 } else if is_crowded(shape) { 128 } else { 104 }
+}
+
+fn percent(position: Int, span: Int) -> F64 { F64(position * 10_000 / span) / 100.0 }
+
+// Moves figures apart until they're `gap` from each other, within 0 to 100. It gives no places at
+// all if they can't fit.
+fn spread(centers: [F64], gap: F64) -> List<F64> {
+  if F64(centers.size - 1) * gap > 100.0 { return [] }
+  var places: List<F64> = copy centers
+  for i in 1..places.size { places[i] = max(places[i], places[i - 1] + gap) }
+
+  var limit = 100.0
+  for i in reverse 0..places.size {
+    places[i] = min(places[i], limit)
+    limit = places[i] - gap
+  }
+
+  places
+}
+
+expect spread([1.0, 2.0, 50.0, 98.0, 99.0], 10.0) == [1.0, 11.0, 50.0, 90.0, 100.0]
+expect spread([1.0, 2.0, 3.0], 60.0) == []

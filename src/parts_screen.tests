@@ -1,0 +1,65 @@
+import test_tabs { BrowserTab, css }
+import server/scenarios { becomes_true }
+import ../share/part { TypedPart, typed }
+import ./main { play }
+import ./plant { issued_plant, new_plant, table_rows }
+
+with scenarios, test_tabs
+
+fn fill_in(tab: BrowserTab, part: TypedPart) {
+  tab.type("Part name", part.name)
+  tab.type("Profile", part.profile)
+  tab.type("Length in mm", part.length)
+  tab.type("Holes, in mm from the left end", part.holes)
+  tab.type("How many", part.quantity)
+}
+
+test "a drafter enters two mirrored parts, and sees them share a mark" {
+  play(() => {
+    plant = new_plant()
+    tab = plant.drafter.open_tab("/jobs/{plant.job}/parts")
+    expect tab.is_visible("This list has no parts.")
+    tab.click("New part")
+    for part in [typed("Left", 4000, "1000", 2), typed("Right", 4000, "3000", 3, "ipe 200")] {
+      fill_in(tab, part)
+      tab.click("Add part")
+    }
+
+    tab.click("Close")
+    expect table_rows(tab) == ["Left New 1 IPE200 4000 1000 2", "Right New 1 IPE200 4000 3000 3"]
+    expect tab.is_visible("5 pieces in 1 mark")
+  })
+}
+
+test "the bar is drawn to scale as it's typed, and a bad hole is explained" {
+  play(() => {
+    plant = new_plant()
+    tab = plant.drafter.open_tab("/jobs/{plant.job}/parts")
+    tab.click("New part")
+    fill_in(tab, typed("Post", 4000, "3000"))
+    expect tab.texts(css(".drawing text")) == ["4000", "3000"]
+    expect tab.attribute(css(".drawing circle"), "cx") == "75%"
+
+    tab.type("Length in mm", "2500")
+    tab.click("Add part")
+    expect tab.texts(css(".field-error")) == ["A hole at 3000 isn't within a 2500 mm bar."]
+    expect tab.value("Part name") == "Post" and plant.parts().is_empty()
+  })
+}
+
+test "a checker watches a part being changed and removed, with no buttons of their own" {
+  play(() => {
+    plant = issued_plant()
+    tab = plant.drafter.open_tab("/jobs/{plant.job}/parts")
+    watcher = plant.checker.open_tab("/jobs/{plant.job}/parts")
+    expect not watcher.is_visible("New part") and not watcher.is_visible("Edit Joist")
+
+    tab.click("Edit Joist")
+    tab.type("Length in mm", "6200")
+    tab.click("Save")
+    expect becomes_true(5s, () => table_rows(watcher) == ["Joist New 1 IPE200 6200 50, 5950 6"])
+    tab.click("Remove Joist")
+    tab.click("Remove")
+    expect plant.parts().is_empty()
+  })
+}
