@@ -61,3 +61,5 @@ The shop's counts:
 - If a mark's count or the job's revision has changed since a worker saw it, their record is refused
   once, so that they can look before they send it again.
 - An entry can be undone by any shop worker, while the pieces that it added are still on hand.
+- A piece is reworked into one piece at most, and its offcuts aren't tracked. Of the plans that save
+  the most pieces, the app picks one with the fewest cuts and holes.

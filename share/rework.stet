@@ -13,6 +13,11 @@ pub fn Rework.cuts(self) -> Int { [@cut_left, @cut_right].count(cut => cut > 0) 
 
 pub fn Rework.operations(self) -> Int { @cuts() + @drill.size }
 
+// The piece as it lies on the bench, before anything is cut.
+pub fn Rework.laid(self, piece: Shape) -> Shape {
+  if @is_turned { piece.turned() } else { piece }
+}
+
 // Returns the way that takes the fewest cuts and holes, or none if there's no way.
 pub fn find(piece: Shape, wanted: Shape) -> Rework? {
   claim if result is some(found) { gives(piece, found, wanted) }

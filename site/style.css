@@ -3,7 +3,18 @@
 /* The blue is a blueprint's. The other colors each stand for one kind of work. */
 @palette { color: #1f5c99; gray: cool }
 
-:root { --radius: 6px }
+:root {
+  --radius: 6px;
+  --keep: light-dark(#18753c, #62d08c);
+  --rework: light-dark(#b04e00, #ffac5e);
+  --scrap: light-dark(#bb2038, #ff8797);
+  --make: var(--primary-text);
+}
+
+.keep { --work: var(--keep) }
+.rework { --work: var(--rework) }
+.scrap { --work: var(--scrap) }
+.make { --work: var(--make) }
 
 .me { color: inherit; text-decoration: none; line-height: 1.2; --gap: 0.5rem }
 .me small { display: block }
@@ -30,6 +41,25 @@ dialog.roomy { width: 46rem }
 .part-fields { display: grid; grid-template-columns: 2fr 1.4fr 1fr 0.8fr; gap: 1rem }
 .preview { display: grid; place-items: center; min-height: 8.5rem; padding: 1rem 0.5rem; border-radius: var(--radius); background: var(--muted) }
 
+.job-panel { display: grid; grid-template-columns: minmax(0, 1fr); gap: 1.75rem }
+.job-panel > section { display: grid; grid-template-columns: minmax(0, 1fr); gap: 0.75rem }
+
+.totals { display: grid; grid-template-columns: repeat(4, 1fr); gap: 0.75rem; margin: 0 }
+.totals > div { padding: 0.75rem 1rem; border-radius: var(--radius); background: color-mix(in srgb, var(--work) 9%, var(--card)) }
+.totals dt { color: var(--work); font-weight: 600 }
+.totals dd { margin: 0; color: var(--muted-foreground) }
+.totals dt + dd { color: var(--work); font-size: 2rem; font-weight: 700; line-height: 1.2 }
+
+.batches { display: grid; grid-template-columns: repeat(auto-fill, minmax(min(28rem, 100%), 1fr)); gap: 1rem }
+.batch { align-content: start }
+.batch h3 { font-size: 1.125rem }
+.steps { display: grid; gap: 0.25rem; margin: 0; padding-inline-start: 1.25rem; list-style: decimal }
+
+.holes { max-width: 18rem; padding-block: 0.25rem }
+.figure { color: var(--work); font-weight: 700 }
+.figure.zero { color: var(--muted-foreground); font-weight: 400 }
+
 @media (max-width: 40rem) {
+  .totals { grid-template-columns: 1fr 1fr }
   .part-fields { grid-template-columns: 1fr 1fr }
 }

@@ -27,6 +27,24 @@ pub fn issued_plant() -> Plant {
   plant
 }
 
+// The shop has made all of B1 to B3, and the draft now changes each of them.
+pub fn revised_plant() -> Plant {
+  plant = issued_plant()
+  plant.add(typed("Post", 3000, quantity: 3, profile: "HEA160"))
+  plant.add(typed("Brace", 2000, quantity: 2, profile: "L50x5"))
+  plant.issue()
+  plant.record(1, :made, 6)
+  plant.record(2, :made, 3)
+  plant.record(3, :made, 2)
+  plant.change(typed("Joist", 5800, "50, 5750", quantity: 5))
+  plant.change(typed("Post", 3200, quantity: 4, profile: "HEA160"))
+  plant.remove("Brace")
+  plant.add(typed("Tie", 2000, "1500", quantity: 2, profile: "L50x5"))
+  plant.add(typed("Edge joist", 6000, "50, 5950"))
+  plant.add(typed("Loft joist", 5800, "50, 5750", quantity: 3))
+  plant
+}
+
 // Issues a revision in which the joists are B2.
 pub fn Plant.shorten_joists(self) {
   @change(typed("Joist", 5800, "50, 5750", quantity: 6))

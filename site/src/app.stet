@@ -8,6 +8,7 @@ import ./jobs_screen
 import ./parts_screen
 import ./people_screen
 import ./reset_screens
+import ./shop_screen
 import ./sign_in { SignInForm }
 
 // The page's settings, which an ordinary app leaves as they are.

@@ -11,3 +11,12 @@ svg { display: block; overflow: visible; direction: ltr }
 text { fill: var(--foreground); font-size: 12px; font-variant-numeric: tabular-nums; text-anchor: middle }
 .length { font-size: 13px; font-weight: 600 }
 .upright { writing-mode: vertical-rl; text-anchor: start }
+
+.offcut rect { fill: color-mix(in srgb, var(--scrap) 18%, transparent); stroke: var(--scrap); stroke-dasharray: 3 2 }
+.offcut circle { fill: var(--background); stroke: var(--scrap) }
+.offcut text { fill: var(--scrap); font-weight: 600; text-anchor: start }
+.offcut .at-right { text-anchor: end }
+
+.new .hole { fill: var(--rework); stroke: var(--rework); stroke-width: 2 }
+.new .leader { stroke: var(--rework) }
+.new text { fill: var(--rework); font-weight: 700 }

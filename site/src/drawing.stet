@@ -1,6 +1,7 @@
 // Drawings of a bar, to scale along its length. Across, everything is a percentage of the drawing's
 // width, so that holes and figures keep their size on any screen.
 import ../../share/part { list_positions }
+import ../../share/rework { Rework }
 import ../../share/shape { Shape }
 
 // A small drawing with no figures, for a row of a table.
@@ -16,6 +17,29 @@ pub view Thumbnail(shape: Shape) {
 pub view Drawing(shape: Shape) {
   <svg class="drawing" height={height_for(shape)} role="img" aria-label={describe(shape)}>
     <FinishedBar shape={shape} start={0} span={shape.length} new_holes={[]}/>
+  </svg>
+}
+
+// The wanted bar inside the piece that it's cut from, with its new holes picked out.
+pub view ReworkDrawing(piece: Shape, steps: Rework, wanted: Shape) {
+  live end = steps.cut_left + wanted.length
+  live lost_holes = steps.laid(piece).holes.filter(hole => hole < steps.cut_left or hole > @end)
+
+  <svg
+    class="drawing"
+    height={height_for(wanted)}
+    role="img"
+    aria-label="Becomes {describe(wanted)}"
+  >
+    <g class="offcut">
+      <rect x="0" y="32" width="100%" height="36"/>
+      for hole in @lost_holes { <circle cx="{percent(hole, piece.length)}%" cy="50" r="3"/> }
+      if steps.cut_left > 0 { <text x="0" y="11">"−{steps.cut_left}"</text> }
+      if steps.cut_right > 0 {
+        <text class="at-right" x="100%" y="11">"−{steps.cut_right}"</text>
+      }
+    </g>
+    <FinishedBar shape={wanted} start={steps.cut_left} span={piece.length} new_holes={steps.drill}/>
   </svg>
 }
 

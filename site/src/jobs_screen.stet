@@ -30,7 +30,7 @@ view JobsScreen() at "/" in Shell {
   </header>
   <DataTable table={@table} label="Jobs" empty="There are no jobs yet.">
     view cell(row, _field) {
-      <a class="row-link" href="/jobs/{row.id}/parts">{row.name}</a>
+      <a class="row-link" href="/jobs/{row.id}">{row.name}</a>
     }
   </DataTable>
   if @is_adding { <NewJobDialog on.close={@is_adding = false}/> }

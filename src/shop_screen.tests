@@ -1,0 +1,73 @@
+import test_tabs { css }
+import server/scenarios
+import ../share/part { typed }
+import ./main { play }
+import ./plant { new_plant, revised_plant, table_rows }
+
+with scenarios, test_tabs
+
+test "after a revision, the shop sees what to keep, rework, scrap and make" {
+  play(() => {
+    plant = revised_plant()
+    plant.issue()
+    tab = plant.worker.open_tab("/jobs/{plant.job}")
+    expect tab.texts(css(".totals div")) == [
+      "Keep 1 of 15 needed",
+      "Rework 7 shorten 5, drill 7",
+      "Scrap 3 9.0 m of steel",
+      "Make new 7 30.2 m of steel",
+    ]
+    expect tab.texts(css(".batch h3")) == ["5 × B1 into B4", "2 × B3 into B6"]
+    expect tab.texts(css(".steps li")) == [
+      "Lay it with its holes at 50, 5950 mm from the left end.",
+      "Cut 200 mm off the right end.",
+      "Drill at 5750 mm from the left end.",
+      "Check that it's 5800 mm long, and mark it B4.",
+      "Drill at 500 mm from the left end.",
+      "Check that it's 2000 mm long, and mark it B6.",
+    ]
+    expect tab.texts(css(".scrap-list li div")) == ["3 × B2 HEA160, 3000 mm, no holes"]
+    expect table_rows(tab) == [
+      "B1 IPE200 6000 holes at 50, 5950 1 1 0 0",
+      "B4 IPE200 5800 holes at 50, 5750 8 0 5 3",
+      "B5 HEA160 3200 no holes 4 0 0 4",
+      "B6 L50X5 2000 a hole at 500 2 0 2 0",
+    ]
+    expect not tab.is_visible("Draft parts")
+  })
+}
+
+test "a piece that's turned and cut at both ends is drawn as it lies" {
+  play(() => {
+    plant = new_plant()
+    plant.add(typed("Beam", 4000, "50, 1200, 2000, 3900"))
+    plant.issue()
+    plant.record(1, :made, 1)
+    plant.change(typed("Beam", 3000, "100, 1600, 2400"))
+    plant.issue()
+
+    tab = plant.worker.open_tab("/jobs/{plant.job}")
+    expect tab.texts(css(".steps li")) == [
+      "Turn it end for end, and lay it with its holes at 100, 2000, 2800, 3950 mm from the left end.",
+      "Cut 400 mm off the left end.",
+      "Cut 600 mm off the right end.",
+      "Drill at 100 mm from the new left end.",
+      "Check that it's 3000 mm long, and mark it B2.",
+    ]
+    expect tab.texts(css(".drawing text")) == ["−400", "−600", "3000", "100", "1600", "2400"]
+    expect tab.attribute(css(".drawing .steel"), "x") == "10%"
+    expect tab.attribute(css(".drawing .steel"), "width") == "75%"
+    expect tab.attribute(css(".drawing .new circle"), "cx") == "12.5%"
+    expect tab.count(css(".offcut circle")) == 2
+      and tab.count(css(`.offcut circle[cx="2.5%"]`)) == 1
+  })
+}
+
+test "a job that hasn't been issued has no work, and the shop can't open it" {
+  play(() => {
+    plant = new_plant()
+    expect plant.drafter.open_tab("/jobs/{plant.job}")
+      .has_text(css(".empty"), "once a checker has issued")
+    expect plant.worker.open_tab("/jobs/{plant.job}").is_visible("There's no such job.")
+  })
+}
