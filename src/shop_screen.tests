@@ -28,10 +28,10 @@ test "after a revision, the shop sees what to keep, rework, scrap and make" {
     ]
     expect tab.texts(css(".scrap-list li div")) == ["3 × B2 HEA160, 3000 mm, no holes"]
     expect table_rows(tab) == [
-      "B1 IPE200 6000 holes at 50, 5950 1 1 0 0",
-      "B4 IPE200 5800 holes at 50, 5750 8 0 5 3",
-      "B5 HEA160 3200 no holes 4 0 0 4",
-      "B6 L50X5 2000 a hole at 500 2 0 2 0",
+      "B1 IPE200 6000 holes at 50, 5950 1 1 0 0 Record",
+      "B4 IPE200 5800 holes at 50, 5750 8 0 5 3 Record",
+      "B5 HEA160 3200 no holes 4 0 0 4 Record",
+      "B6 L50X5 2000 a hole at 500 2 0 2 0 Record",
     ]
     expect not tab.is_visible("Draft parts")
   })

@@ -1,12 +1,22 @@
 // What the shop has to do to meet a job's latest revision.
+import ../../share/mark { Mark }
+import ../../share/plan { Line }
+import ../../share/work { Operation }
+import ../../src/account
 import ../../src/shop
+import ./drawing { describe }
 import ./job_layout { JobLayout }
 import ./lines_table { LinesTable }
+import ./mark_tag { MarkTag }
 import ./plan_views { ReworkSection, ScrapSection, Totals }
+import ./record_dialog { RecordDialog }
 
 view ShopScreen(job: Text) at "/jobs/{job}" in JobLayout {
+  live me = await Server.account.me()
   live worklist = await Server.shop.worklist(job)
   live plan = @worklist.plan
+  live may_record = @me.allowed.has(:record)
+  var recording: (Mark, Operation)? = none
 
   if @worklist.revision == 0 {
     <p class="empty">"The shop's work appears here once a checker has issued the parts list."</p>
@@ -14,10 +24,78 @@ view ShopScreen(job: Text) at "/jobs/{job}" in JobLayout {
   }
 
   <Totals plan={@plan}/>
-  <ReworkSection plan={@plan}/>
-  <ScrapSection plan={@plan}/>
+  <ReworkSection plan={@plan}>
+    view buttons(batch) {
+      if @may_record {
+        <RecordButton
+          mark={batch.from.mark}
+          operation={:reworked(batch.to.mark)}
+          on.open={@recording = value}
+        />
+      }
+    }
+  </ReworkSection>
+  <ScrapSection plan={@plan}>
+    view buttons(line) {
+      if @may_record {
+        <RecordButton mark={line.design.mark} operation={:scrapped} on.open={@recording = value}/>
+      }
+    }
+  </ScrapSection>
   <section>
     <h2>"Keep and make"</h2>
-    <LinesTable lines={@plan.lines.filter(line => line.needed > 0)}/>
+    <LinesTable lines={@plan.lines.filter(line => line.needed > 0)} has_actions={@may_record}>
+      view actions(line) {
+        <RecordButton mark={line.design.mark} operation={:made} on.open={@recording = value}/>
+      }
+    </LinesTable>
   </section>
+  <EarlierMarks lines={@plan.lines.filter(line => line.needed == 0)}>
+    view buttons(line) {
+      if @may_record {
+        <RecordButton mark={line.design.mark} operation={:made} on.open={@recording = value}/>
+      }
+    }
+  </EarlierMarks>
+  if @recording is some((mark, operation))
+      and @plan.lines.first_where(it => it.design.mark == mark) is some(line) {
+    <RecordDialog
+      job={job}
+      worklist={@worklist}
+      line={line}
+      first_operation={operation}
+      on.close={@recording = none}
+    />
+  }
+}
+
+view RecordButton(mark: Mark, operation: Operation, on.open: (Mark, Operation)) {
+  live done: Text = match operation {
+    :made => "made"
+    :reworked(into) => "reworked into {into.label()}"
+    :scrapped => "scrapped"
+  }
+
+  <button aria-label="Record {mark.label()} {@done}" on.click={on.open((mark, operation))}>
+    "Record"
+  </button>
+}
+
+view EarlierMarks(lines: List<Line>, buttons: view(Line)) {
+  if lines.is_empty() { return }
+  <details>
+    <summary>"Marks that are no longer on the list"</summary>
+    <p class="muted">
+      "Any that were made and never recorded can still be, and the plan will try to reuse them."
+    </p>
+    <ul class="list">
+      for line in lines key line.design.mark {
+        <li>
+          <MarkTag mark={line.design.mark}/>
+          <div>"{line.on_hand} on hand"<small>{describe(line.design.shape)}</small></div>
+          buttons(line)
+        </li>
+      }
+    </ul>
+  </details>
 }

@@ -1,0 +1,115 @@
+// Where a shop worker records what they've done with one mark.
+import calls
+import widgets/dialog
+import widgets/menus
+import widgets/toasts
+import ../../share/part { Quantity }
+import ../../share/plan { Batch, Line, Plan }
+import ../../share/rework
+import ../../share/work { Operation, Work }
+import ../../src/shop { Pile, Worklist }
+import ./drawing { Drawing, describe }
+import ./mark_tag { MarkTag }
+import ./plan_views { Instructions }
+
+pub view RecordDialog(
+  job: Text,
+  worklist: Worklist,
+  line: Line,
+  first_operation: Operation,
+  on.close,
+) {
+  live mark = line.design.mark
+  live decision = calls.deciding_on(Pile {
+    job_id: job,
+    mark: @mark,
+    revision: worklist.revision,
+    on_hand: line.on_hand,
+  })
+
+  live reworks = possible_reworks(worklist.plan, line)
+  var operation = first_operation
+
+  action save(count: Quantity) {
+    skip if running
+
+    work = Work { mark: @mark, operation: @operation, count }
+    await Server.shop.record(@decision.seen, work.operation, count)
+    toasts.show(work.describe(), kind: :success)
+    on.close()
+  }
+
+  <dialog.Dialog class="roomy" aria-label="Record work" on.close={on.close()}>
+    <hgroup>
+      <h2>"Record work on " <MarkTag mark={@mark}/></h2>
+      <p>"{describe(line.design.shape)}. {line.on_hand} on hand, {line.needed} needed."</p>
+    </hgroup>
+    <form on.submit={save(form)}>
+      if line.on_hand > 0 {
+        <OperationPicker reworks={@reworks} chosen={edit @operation}/>
+      }
+      <div class="preview">
+        if @reworks.first_where(it => @operation == :reworked(it.to.mark)) is some(batch) {
+          <Instructions batch={batch}/>
+        } else {
+          <Drawing shape={line.design.shape}/>
+        }
+      </div>
+      <label>
+        {question(@operation)}
+        <input class="count" name="count" type="number" inputmode="numeric" required autofocus/>
+      </label>
+      <p class="muted">"The plan calls for {planned_count(worklist.plan, line, @operation)}."</p>
+      <footer>
+        <button type="button" on.click={on.close()}>"Cancel"</button>
+        <button class="primary">"Save"</button>
+      </footer>
+    </form>
+  </dialog.Dialog>
+}
+
+view OperationPicker(reworks: [Batch], edit chosen: Operation) {
+  live offered =
+    [Operation.made] + reworks.map(it => Operation.reworked(it.to.mark)) + [Operation.scrapped]
+
+  <menus.Select aria-label="What was done">
+    view label() { {title(@chosen)} }
+    for i, operation in @offered key i {
+      <menus.Option selected={operation == @chosen} on.click={@chosen = operation}>
+        {title(operation)}
+      </menus.Option>
+    }
+  </menus.Select>
+}
+
+// Every one of the job's marks that these pieces could become, whether or not it's in the plan.
+fn possible_reworks(plan: Plan, line: Line) -> List<Batch> {
+  plan.lines.filter(other => other.design.mark != line.design.mark).filter_map(other => {
+    steps = try rework.find(line.design.shape, other.design.shape)
+    some(Batch { from: line.design, to: other.design, count: line.on_hand, steps })
+  })
+}
+
+fn planned_count(plan: Plan, line: Line, operation: Operation) -> Int {
+  match operation {
+    :made => line.make
+    :reworked(into) => plan.batches
+      .filter(it => it.from.mark == line.design.mark and it.to.mark == into)
+      .sum(it => it.count)
+    :scrapped => line.scrap
+  }
+}
+
+fn title(operation: Operation) -> Text {
+  match operation {
+    :made => "Made new"
+    :reworked(into) => "Reworked into {into.label()}"
+    :scrapped => "Scrapped"
+  }
+}
+
+table question(operation: Operation) -> Str {
+  :made        => "How many more have you made?"
+  :reworked(_) => "How many have you reworked?"
+  :scrapped    => "How many have you scrapped?"
+}
