@@ -2,9 +2,12 @@
 import calls { Seen }
 import server/backend { Tx, User }
 import ../share/changes { Change }
+import ../share/plan { Plan }
 import ./access
 import ./marking
+import ./planner
 import ./state { DraftList, Revision, State, Stock }
+import ./tallies
 
 pub type Note = state.Note
 
@@ -12,19 +15,21 @@ pub type Note = state.Note
 pub data Version { key job_id: Text, number: Int }
 
 // What issuing a draft would do.
-pub data Proposal { version: Version, revision: Int, changes: List<Change> }
+pub data Proposal { version: Version, revision: Int, changes: List<Change>, plan: Plan }
 
 export query proposal(user: User, db: State, job_id: Text) -> Proposal {
   draft = access.draft(db, user, job_id, :see_drafts)
+  parts = marking.preview(db, draft.parts)
   Proposal {
     version: Version { job_id, number: draft.version },
     revision: db.revision_count(job_id) + 1,
-    changes: unissued_changes(db, job_id, draft),
+    changes: changes.between(db.issued_parts(job_id), parts),
+    plan: planner.plan(tallies.for_list(db, job_id, parts)),
   }
 }
 
-pub fn unissued_changes(db: State, job_id: Str, draft: DraftList) -> List<Change> {
-  changes.between(db.issued_parts(job_id), marking.preview(db, draft.parts))
+pub fn has_changes(db: State, job_id: Str, draft: DraftList) -> Bool {
+  draft.parts != db.issued_parts(job_id).map(it => it.part)
 }
 
 export mutation issue(user: User, edit db: State, edit tx: Tx, seen: Seen<Version>, note: Note) {
@@ -44,7 +49,7 @@ export mutation issue(user: User, edit db: State, edit tx: Tx, seen: Seen<Versio
 
 fn check_can_decide(db: State, draft: DraftList, seen: Seen<Version>) {
   job_id = seen.value.job_id
-  if unissued_changes(db, job_id, draft).is_empty() {
+  if not has_changes(db, job_id, draft) {
     fail calls.invalid("This list has no changes that are waiting to be issued.")
   }
 

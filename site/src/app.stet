@@ -4,6 +4,7 @@ import calls { CallError }
 import site
 import ./layout { Entrance, Layout }
 import ./account_screen
+import ./check_screen
 import ./jobs_screen
 import ./parts_screen
 import ./people_screen

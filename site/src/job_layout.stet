@@ -5,9 +5,10 @@ import ../../src/account
 import ../../src/jobs
 import ./layout { Shell }
 
-table Tab | title: Str    | shows_draft: Bool {
-  shop    | "Shop work"   | false
-  parts   | "Draft parts" | true
+table Tab | title: Str        | shows_draft: Bool {
+  shop    | "Shop work"       | false
+  parts   | "Draft parts"     | true
+  check   | "Check and issue" | true
 }
 
 pub view JobLayout(job: Text, children: view()) at "/jobs/{job}" in Shell {

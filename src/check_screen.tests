@@ -1,0 +1,55 @@
+import test_tabs { css }
+import server/scenarios { wait }
+import ../share/part { typed }
+import ./main { play }
+import ./plant { issued_plant, revised_plant, table_rows }
+
+with scenarios, test_tabs
+
+test "a checker sees each change and what it would cost, and then issues the list" {
+  play(() => {
+    plant = revised_plant()
+    tab = plant.checker.open_tab("/jobs/{plant.job}/check")
+    expect tab.is_visible("6 changes for revision 3")
+    expect table_rows(tab) == [
+      "Joist Changed B1 New 1 IPE200 6000 5800 50, 5950 50, 5750 6 5",
+      "Post Changed B2 New 2 HEA160 3000 3200 none 3 4",
+      "Tie Added New 3 L50X5 2000 1500 2",
+      "Edge joist Added B1 IPE200 6000 50, 5950 1",
+      "Loft joist Added New 1 IPE200 5800 50, 5750 3",
+      "Brace Removed B3 L50X5 2000 none 2",
+    ]
+    expect tab.texts(css("del")) == ["B1", "6000", "50, 5950", "6", "B2", "3000", "3"]
+    expect tab.texts(css(".totals dt + dd")) == ["1", "7", "3", "7"]
+    expect tab.texts(css(".batch h3")) == ["5 × B1 into New 1", "2 × B3 into New 3"]
+
+    tab.click("Issue to the shop")
+    tab.click("Issue")
+    expect tab.address() == "/jobs/{plant.job}"
+    expect tab.texts(css(".batch h3")) == ["5 × B1 into B4", "2 × B3 into B6"]
+    tab.click("Check and issue")
+    expect tab.is_visible("The draft has no changes to issue.")
+  })
+}
+
+test "a change that comes while the checker is reading stops their first press" {
+  play(() => {
+    plant = issued_plant()
+    plant.add(typed("Post", 3000))
+    tab = plant.checker.open_tab("/jobs/{plant.job}/check")
+    tab.click("Issue to the shop")
+    plant.change(typed("Post", 3000, quantity: 800))
+    wait(2s)
+    tab.click("Issue")
+    expect tab.has_text(css("body"), "has changed since") and plant.counts().size == 1
+  })
+}
+
+test "a drafter sees what their changes would cost, but can't issue them" {
+  play(() => {
+    plant = revised_plant()
+    tab = plant.drafter.open_tab("/jobs/{plant.job}/check")
+    expect tab.texts(css(".totals dt + dd")) == ["1", "7", "3", "7"]
+    expect not tab.is_visible("Issue to the shop")
+  })
+}
