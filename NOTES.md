@@ -63,3 +63,5 @@ The shop's counts:
 - An entry can be undone by any shop worker, while the pieces that it added are still on hand.
 - A piece is reworked into one piece at most, and its offcuts aren't tracked. Of the plans that save
   the most pieces, the app picks one with the fewest cuts and holes.
+- A drafter can ask for a check, and a further change takes that back. A checker can issue a list
+  without being asked, and is warned. Sending one back takes a reason.

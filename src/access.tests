@@ -36,9 +36,12 @@ test "only an admin can tell what a member's email address is" with scenarios {
 
 const for_anyone = "/_calls/account/* /_calls/reset/* /_calls/session /_calls/sign_out"
 const reading_issued = "/_calls/jobs/list /_calls/jobs/one /_calls/shop/worklist /_calls/shop/log"
-const reading_drafts = "{reading_issued} /_calls/parts/list /_calls/checking/proposal"
-const drafting = "/_calls/jobs/* /_calls/parts/*"
-const issuing = "/_calls/checking/issue"
+
+const reading_drafts =
+  "{reading_issued} /_calls/parts/list /_calls/checking/proposal /_calls/checking/stage"
+
+const drafting = "/_calls/jobs/* /_calls/parts/* /_calls/checking/ask_for_check"
+const issuing = "/_calls/checking/issue /_calls/checking/send_back"
 
 // A role is refused whatever isn't listed for it, so a route that's added later is tested too.
 fn all_but(allowed: Str) -> Text { "/_calls/* except {for_anyone} {allowed}" }

@@ -53,3 +53,32 @@ test "a drafter sees what their changes would cost, but can't issue them" {
     expect not tab.is_visible("Issue to the shop")
   })
 }
+
+test "a draft goes to the checker, comes back with a reason, and goes again" {
+  play(() => {
+    plant = issued_plant()
+    plant.add(typed("Post", 3000))
+    office = plant.drafter.open_tab("/jobs/{plant.job}/check")
+    desk = plant.checker.open_tab("/jobs/{plant.job}/check")
+    expect desk.has_text(css(".alert"), "may not be finished")
+      and not desk.is_visible("Ask for a check")
+    office.click("Ask for a check")
+    wait(2s)
+    expect desk.texts(css(".alert")) == ["dana has asked for this list to be checked."]
+
+    desk.click("Send back")
+    desk.click("Send")
+    expect desk.is_visible("Say what needs to change.")
+    desk.type("What needs to change", "It needs a hole.")
+    desk.click("Send")
+    plant.change(typed("Post", 3000, "60"))
+    office.visit("/jobs/{plant.job}/parts")
+    expect office.texts(css(".alert")) == ["chris sent this list back: It needs a hole."]
+
+    office.click("Check and issue")
+    office.click("Ask for a check")
+    plant.change(typed("Post", 3000, "70"))
+    wait(2s)
+    expect desk.has_text(css(".alert"), "may not be finished")
+  })
+}

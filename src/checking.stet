@@ -4,32 +4,69 @@ import server/backend { Tx, User }
 import ../share/changes { Change }
 import ../share/plan { Plan }
 import ./access
+import ./account
 import ./marking
 import ./planner
 import ./state { DraftList, Revision, State, Stock }
 import ./tallies
 
 pub type Note = state.Note
+pub type Stage = state.Stage
 
 // Stands for a whole draft as someone saw it.
 pub data Version { key job_id: Text, number: Int }
 
 // What issuing a draft would do.
-pub data Proposal { version: Version, revision: Int, changes: List<Change>, plan: Plan }
+pub data Proposal {
+  version: Version,
+  stage: Stage,
+  revision: Int,
+  changes: List<Change>,
+  plan: Plan,
+}
 
 export query proposal(user: User, db: State, job_id: Text) -> Proposal {
   draft = access.draft(db, user, job_id, :see_drafts)
   parts = marking.preview(db, draft.parts)
   Proposal {
     version: Version { job_id, number: draft.version },
+    stage: draft.stage,
     revision: db.revision_count(job_id) + 1,
     changes: changes.between(db.issued_parts(job_id), parts),
     plan: planner.plan(tallies.for_list(db, job_id, parts)),
   }
 }
 
+export query stage(user: User, db: State, job_id: Text) -> Stage {
+  access.draft(db, user, job_id, :see_drafts).stage
+}
+
 pub fn has_changes(db: State, job_id: Str, draft: DraftList) -> Bool {
   draft.parts != db.issued_parts(job_id).map(it => it.part)
+}
+
+export mutation ask_for_check(user: User, edit db: State, seen: Seen<Version>) {
+  draft = access.draft(db, user, seen.value.job_id, :draft)
+  check_can_decide(db, draft, seen)
+  db.put_draft(seen.value.job_id, DraftList {
+    ..draft,
+    stage: :awaiting_check(account.name_of(db, user.id)),
+  })
+}
+
+export mutation send_back(user: User, edit db: State, seen: Seen<Version>, note: Note) {
+  draft = access.draft(db, user, seen.value.job_id, :issue)
+  check_can_decide(db, draft, seen)
+  if note.is_blank() {
+    fail calls.invalid("Say what needs to change.", field: "note")
+  }
+
+  sent_back = Stage.sent_back(account.name_of(db, user.id), note)
+  db.put_draft(seen.value.job_id, DraftList {
+    ..draft,
+    version: draft.version + 1,
+    stage: sent_back,
+  })
 }
 
 export mutation issue(user: User, edit db: State, edit tx: Tx, seen: Seen<Version>, note: Note) {

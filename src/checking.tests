@@ -97,3 +97,18 @@ test "only a checker issues, and the shop doesn't see the job until then" {
     expect plant.worker.send(Server.jobs.list()).size == 1
   })
 }
+
+test "a list that one checker has sent back isn't issued from a screen that missed that" {
+  play(() => {
+    plant = new_plant()
+    plant.add(typed("Joist", 6000))
+    seen = plant.seen_draft()
+    plant.checker.send(Server.checking.send_back(seen, "We don't need it."))
+    expect plant.checker.send(Server.checking.issue(seen, "")) fails e
+      and e.code == "changed_elsewhere"
+
+    // With nothing left to check, the reason has been dealt with.
+    plant.remove("Joist")
+    expect plant.drafter.send(Server.checking.stage(plant.job)) is :drafting
+  })
+}

@@ -5,6 +5,7 @@ import server/backend { Tx, User }
 import ../share/mark { MarkedPart }
 import ../share/part { Part, TypedPart }
 import ./access
+import ./checking
 import ./marking
 import ./state { DraftList, State, max_parts }
 
@@ -59,5 +60,11 @@ fn save(edit db: State, job_id: Str, draft: DraftList, parts: List<Part>) {
     fail calls.invalid("A job can have up to {max_parts} parts. Put the rest in another.")
   }
 
-  db.put_draft(job_id, DraftList { parts, version: draft.version + 1 })
+  // A checker's reason stays in view for as long as there are changes that it may be about.
+  var changed = DraftList { ..draft, parts, version: draft.version + 1 }
+  if draft.stage is :awaiting_check(_) or not checking.has_changes(db, job_id, changed) {
+    changed.stage = :drafting
+  }
+
+  db.put_draft(job_id, changed)
 }

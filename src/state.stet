@@ -31,8 +31,12 @@ pub JobIndexes is store.Indexes<Text, Job> {
 // A whole list is saved as one row and sent as one reply, which is why its size is limited.
 pub const max_parts = 2_000
 
-// A job's parts as the drafters now have them. `version` goes up with each change.
-pub data DraftList { parts: List<Part> = [], version: Int = 0 }
+// Whose turn it is with a draft. The people are given by name.
+pub type Stage = drafting | awaiting_check(drafter: Text) | sent_back(checker: Text, reason: Note)
+
+// A job's parts as the drafters now have them. `version` goes up with each change to them, and
+// with each of a checker's decisions.
+pub data DraftList { parts: List<Part> = [], version: Int = 0, stage: Stage = :drafting }
 
 pub type Note = Text where it.char_count() <= 500, "Keep it to 500 characters."
 

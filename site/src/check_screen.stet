@@ -1,12 +1,11 @@
 // What issuing a draft would change, and what that would mean for the steel that's already cut.
-import calls
-import router
-import widgets/dialog
 import ../../src/account
-import ../../src/checking { Note, Proposal }
+import ../../src/checking
 import ./changes_table { ChangesTable }
+import ./decisions { Decisions }
 import ./job_layout { JobLayout }
 import ./plan_views { ReworkSection, ScrapSection, Totals }
+import ./stage_notice { StageNotice }
 
 view CheckScreen(job: Text) at "/jobs/{job}/check" in JobLayout {
   live me = await Server.account.me()
@@ -17,10 +16,17 @@ view CheckScreen(job: Text) at "/jobs/{job}/check" in JobLayout {
     return
   }
 
+  <StageNotice stage={@proposal.stage}/>
+  if @proposal.stage is :drafting and @me.allowed.has(:issue) {
+    <p class="alert">"No drafter has asked for a check, so this list may not be finished."</p>
+  }
   <section>
-    <h2>
-      "{@proposal.changes.size.with_noun("change", "changes")} for revision {@proposal.revision}"
-    </h2>
+    <header class="row">
+      <h2>
+        "{@proposal.changes.size.with_noun("change", "changes")} for revision {@proposal.revision}"
+      </h2>
+      <Decisions proposal={@proposal} allowed={@me.allowed}/>
+    </header>
     <ChangesTable changes={@proposal.changes}/>
   </section>
   <section>
@@ -29,22 +35,4 @@ view CheckScreen(job: Text) at "/jobs/{job}/check" in JobLayout {
   </section>
   <ReworkSection plan={@proposal.plan}/>
   <ScrapSection plan={@proposal.plan}/>
-  if @me.allowed.has(:issue) { <IssueForm proposal={@proposal}/> }
-}
-
-view IssueForm(proposal: Proposal) {
-  live decision = calls.deciding_on(proposal.version)
-
-  fn issue(note: Note) {
-    detail = "The shop will work to it at once. It can only be changed by another revision."
-    if await dialog.confirm("Issue revision {proposal.revision}?", detail, accept: "Issue") {
-      await Server.checking.issue(@decision.seen, note)
-      router.push("/jobs/{proposal.version.job_id}")
-    }
-  }
-
-  <form class="card" on.submit={await issue(form)}>
-    <label>"Note" <textarea name="note" placeholder="Why the list has changed"></textarea></label>
-    <footer><button class="primary">"Issue to the shop"</button></footer>
-  </form>
 }

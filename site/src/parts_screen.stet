@@ -5,18 +5,22 @@ import widgets/dialog
 import ../../share/mark { MarkedPart }
 import ../../share/part { Part, list_positions }
 import ../../src/account
+import ../../src/checking
 import ../../src/parts
 import ./job_layout { JobLayout }
 import ./part_dialogs { EditPartDialog, NewPartDialog }
 import ./parts_table { PartsTable }
+import ./stage_notice { StageNotice }
 
 view PartsScreen(job: Text) at "/jobs/{job}/parts" in JobLayout {
   live me = await Server.account.me()
   live listed = await Server.parts.list(job)
+  live stage = await Server.checking.stage(job)
   live may_draft = @me.allowed.has(:draft)
   var is_adding = false
   var editing_id: Text? = none
 
+  <StageNotice stage={@stage}/>
   <header class="row">
     <hgroup>
       <h2>"Draft parts list"</h2>
