@@ -59,6 +59,14 @@ dialog.roomy { width: 46rem }
 .figure { color: var(--work); font-weight: 700 }
 .figure.zero { color: var(--muted-foreground); font-weight: 400 }
 
+del { color: var(--muted-foreground) }
+ins { font-weight: 700; text-decoration: none }
+.changes td { padding-block: 0.4rem }
+
+.revisions { display: flex; gap: 0.75rem; overflow-x: auto; padding: 2px }
+.revisions a { display: grid; flex: 0 0 17rem; align-content: start; gap: 0.2rem; padding: 0.75rem 1rem; border: 1px solid var(--border); border-radius: var(--radius); background: var(--card); color: inherit; text-decoration: none; overflow-wrap: anywhere }
+.revisions a[aria-current] { border-color: var(--primary-text); box-shadow: 0 0 0 1px var(--primary-text) }
+
 @media (max-width: 40rem) {
   .totals { grid-template-columns: 1fr 1fr }
   .part-fields { grid-template-columns: 1fr 1fr }

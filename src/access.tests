@@ -15,6 +15,7 @@ test "each route keeps users apart" with scenarios {
     :shared("/_calls/checking/*"),
     :shared("/_calls/jobs/*"),
     :shared("/_calls/parts/*"),
+    :shared("/_calls/revisions/*"),
     :shared("/_calls/shop/*"),
   ])
 }
@@ -35,7 +36,9 @@ test "only an admin can tell what a member's email address is" with scenarios {
 }
 
 const for_anyone = "/_calls/account/* /_calls/reset/* /_calls/session /_calls/sign_out"
-const reading_issued = "/_calls/jobs/list /_calls/jobs/one /_calls/shop/worklist /_calls/shop/log"
+
+const reading_issued =
+  "/_calls/jobs/list /_calls/jobs/one /_calls/shop/worklist /_calls/shop/log /_calls/revisions/*"
 
 const reading_drafts =
   "{reading_issued} /_calls/parts/list /_calls/checking/proposal /_calls/checking/stage"

@@ -8,6 +8,7 @@ import ./jobs
 import ./parts
 import ./people
 import ./reset
+import ./revisions
 import ./shop
 import ./state { database }
 
@@ -26,6 +27,7 @@ pub fn add(edit router: backend.Router) {
   parts.add_routes(edit router)
   people.add_routes(edit router)
   reset.add_routes(edit router)
+  revisions.add_routes(edit router)
   shop.add_routes(edit router)
   backend.add_sign_out(edit router, database)
   router.background(() => account_mail.send_codes(database))

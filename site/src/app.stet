@@ -6,9 +6,11 @@ import ./layout { Entrance, Layout }
 import ./account_screen
 import ./check_screen
 import ./jobs_screen
+import ./log_screen
 import ./parts_screen
 import ./people_screen
 import ./reset_screens
+import ./revisions_screen
 import ./shop_screen
 import ./sign_in { SignInForm }
 

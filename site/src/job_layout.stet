@@ -5,10 +5,12 @@ import ../../src/account
 import ../../src/jobs
 import ./layout { Shell }
 
-table Tab | title: Str        | shows_draft: Bool {
-  shop    | "Shop work"       | false
-  parts   | "Draft parts"     | true
-  check   | "Check and issue" | true
+table Tab   | title: Str        | shows_draft: Bool {
+  shop      | "Shop work"       | false
+  parts     | "Draft parts"     | true
+  check     | "Check and issue" | true
+  revisions | "Revisions"       | false
+  log       | "Shop log"        | false
 }
 
 pub view JobLayout(job: Text, children: view()) at "/jobs/{job}" in Shell {
