@@ -1,9 +1,12 @@
 import server/access_test { Customer }
 import server/scenarios { anonymous }
 import server/two_worlds
+import ../share/part { typed }
 import ./account { joined, signed_in }
 import ./main { play }
 import ./people { invited }
+import ./plant { issued_plant }
+import ./parts
 
 // This finds each export by itself, and fails if a role can use one that it should be refused. The
 // whole plant works on the same jobs, so those are listed as shared.
@@ -32,6 +35,17 @@ test "only an admin can tell what a member's email address is" with scenarios {
       () => admin.post_call(Server.people.invite("Ann", "ann@example.com", :shop)),
       () => admin.post_call(Server.people.invite("Ann", "amy@example.com", :shop)),
     )
+  })
+}
+
+test "the shop can't tell what's in a draft" with scenarios {
+  set_time_limit(5m)
+  two_worlds.run(play, worlds => {
+    plant = issued_plant()
+    plant.record(1, :made, 2)
+    _ = worlds.secretly(owner: plant.drafter, outsiders: [plant.worker, anonymous()], () => {
+      plant.drafter.post_call(Server.parts.add(plant.job, typed("Post", 3000)))
+    })
   })
 }
 

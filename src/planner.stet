@@ -7,7 +7,7 @@ import ../share/rework
 // How many of a mark a list calls for, and how many the shop has.
 pub data Tally { design: Design, needed: Size, on_hand: Size }
 
-fn Tally.spare(self) -> Size { max(0, @on_hand - @needed) }
+pub fn Tally.spare(self) -> Size { max(0, @on_hand - @needed) }
 fn Tally.missing(self) -> Size { max(0, @needed - @on_hand) }
 
 // Takes one tally for each mark, and gives a line for each in the same order.

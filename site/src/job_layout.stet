@@ -1,8 +1,11 @@
 // What goes around each of a job's screens.
+import locale
 import router
 import widgets/tabs
 import ../../src/account
-import ../../src/jobs
+import ../../src/jobs { JobSummary }
+import ./job_dialogs { RenameJobDialog }
+import ./job_status { DraftBadge }
 import ./layout { Shell }
 
 table Tab   | title: Str        | shows_draft: Bool {
@@ -24,7 +27,7 @@ pub view JobLayout(job: Text, children: view()) at "/jobs/{job}" in Shell {
   }
 
   <title>"{@summary.name}: {@current.title}"</title>
-  <header><h1>{@summary.name}</h1></header>
+  <JobHeader job={@summary} may_rename={@me.allowed.has(:draft)}/>
   <tabs.Tabs
     id="job"
     aria-label="This job"
@@ -35,4 +38,29 @@ pub view JobLayout(job: Text, children: view()) at "/jobs/{job}" in Shell {
     view label(tab) { {tab.title} }
   </tabs.Tabs>
   <tabs.Panel id="job" class="job-panel">children()</tabs.Panel>
+}
+
+view JobHeader(job: JobSummary, may_rename: Bool) {
+  var is_renaming = false
+
+  <header>
+    <hgroup>
+      <h1>{job.name}</h1>
+      <p>
+        if job.revision is some(latest) {
+          <strong>"Revision {latest.number}"</strong>
+          ", issued by {latest.checker} on {locale.date_time(latest.issued_at)}. {latest.note}"
+        } else {
+          "Not issued yet"
+        }
+      </p>
+    </hgroup>
+    <DraftBadge stage={job.draft}/>
+    if may_rename {
+      <button class="ghost" on.click={@is_renaming = true}>"Rename"</button>
+    }
+  </header>
+  if @is_renaming {
+    <RenameJobDialog job={job} on.close={@is_renaming = false}/>
+  }
 }
