@@ -65,3 +65,5 @@ The shop's counts:
   the most pieces, the app picks one with the fewest cuts and holes.
 - A drafter can ask for a check, and a further change takes that back. A checker can issue a list
   without being asked, and is warned. Sending one back takes a reason.
+- Pasted rows replace the parts that have their names and add the rest. They never remove a part, and
+  if any row is bad, none is saved.

@@ -18,6 +18,9 @@ pub data TypedPart { name: Text, profile: Text, length: Text, holes: Text, quant
 // `field` is one of TypedPart's.
 pub data Problem { field: Text, message: Text }
 
+// No two parts of a job have the same key.
+pub fn Part.name_key(self) -> Text { unicode.name_key(@name) }
+
 pub fn Part.typed(self) -> TypedPart {
   TypedPart {
     name: @name,

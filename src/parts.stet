@@ -1,9 +1,9 @@
 // A job's draft list, which drafters change. The shop sees none of it until it's issued.
 import calls { Edit, Seen }
-import unicode
 import server/backend { Tx, User }
 import ../share/mark { MarkedPart }
 import ../share/part { Part, TypedPart }
+import ../share/sheet
 import ./access
 import ./checking
 import ./marking
@@ -43,13 +43,35 @@ export mutation remove(user: User, edit db: State, job_id: Text, seen: Seen<Part
   save(edit db, job_id, draft, draft.parts.filter(it => it.id != saved.id))
 }
 
+// Saves every row or none. `replacing` is the parts that have the rows' names, as they were seen.
+export mutation paste(
+  user: User,
+  edit db: State,
+  edit tx: Tx,
+  job_id: Text,
+  text: Text,
+  replacing: Seen<List<Part>>,
+) {
+  draft = access.draft(db, user, job_id, :draft)
+  rows = sheet.read_parts(text) catch problem { fail calls.invalid(problem.message) }
+  replacing.check_unchanged(sheet.replaced_by(draft.parts, rows))
+
+  var by_name = Map.of(draft.parts, it => (it.name_key(), it))
+  for row in rows {
+    id = copy (by_name.get(row.name_key())?.id else tx.new_id())
+    by_name[row.name_key()] = Part { ..row, id }
+  }
+
+  save(edit db, job_id, draft, by_name.values())
+}
+
 fn read_part(typed: TypedPart, id: Str) -> Part {
   typed.to_part(id) catch problem { fail calls.invalid(problem.message, field: problem.field) }
 }
 
 fn check_name_is_free(draft: DraftList, part: Part) {
-  key = unicode.name_key(part.name)
-  if draft.parts.any(other => other.id != part.id and unicode.name_key(other.name) == key) {
+  key = part.name_key()
+  if draft.parts.any(other => other.id != part.id and other.name_key() == key) {
     fail calls.invalid("Another part has that name.", field: "name")
   }
 }

@@ -61,3 +61,15 @@ test "a checker can read a draft but not change it, and the shop can do neither"
     }
   })
 }
+
+test "a paste saves nothing if a row is bad, or would replace a part that wasn't seen" {
+  play(() => {
+    plant = new_plant()
+    plant.add(typed("Joist", 6000))
+    expect plant.paste("Post,IPE200,3000,,1\nTie,IPE200,0,,1") fails e
+      and e.message.starts_with("Row 2")
+    expect plant.paste("Post,IPE200,3000,,1\nJoist,IPE200,10,,1") fails e
+      and e.code == "changed_elsewhere"
+    expect plant.parts().map(it => it.typed()) == [typed("Joist", 6000)]
+  })
+}

@@ -63,3 +63,28 @@ test "a checker watches a part being changed and removed, with no buttons of the
     expect plant.parts().is_empty()
   })
 }
+
+test "pasted rows add parts, and replace those that have their names" {
+  play(() => {
+    plant = issued_plant()
+    plant.add(typed("Brace", 2000))
+    tab = plant.drafter.open_tab("/jobs/{plant.job}/parts")
+    tab.click("Paste rows")
+    tab.type("Rows", "Post\tIPE200\t3 m\t\t2")
+    expect tab.is_visible("Row 1: Enter a length in whole mm, from 1 to 50000.")
+    tab.type(
+      "Rows",
+      "Post\tIPE200\t3000\t\t2\nJoist\tIPE200\t6000\t50 5950\t9\nTie\tIPE200\t2000\t\t1",
+    )
+    expect tab.is_visible("This adds 2 parts and replaces 1.")
+    tab.click("Save to the draft")
+    expect table_rows(tab) == [
+      "Joist B1 IPE200 6000 50, 5950 9",
+      "Brace New 1 IPE200 2000 1",
+      "Post New 2 IPE200 3000 2",
+      "Tie New 1 IPE200 2000 1",
+    ]
+    tab.click("Check and issue")
+    expect table_rows(tab)[0] == "Joist Changed B1 IPE200 6000 50, 5950 6 9"
+  })
+}

@@ -59,6 +59,10 @@ pub fn Plant.part(self, name: Str) -> Part {
 
 pub fn Plant.add(self, part: TypedPart) { @drafter.send(Server.parts.add(@job, part)) }
 
+pub fn Plant.paste(self, new_rows: Str) {
+  @drafter.send(Server.parts.paste(@job, new_rows, Seen.of([])))
+}
+
 // Changes the part that has this one's name.
 pub fn Plant.change(self, part: TypedPart) {
   saved = @part(part.name)

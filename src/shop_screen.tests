@@ -71,3 +71,25 @@ test "a job that hasn't been issued has no work, and the shop can't open it" {
     expect plant.worker.open_tab("/jobs/{plant.job}").is_visible("There's no such job.")
   })
 }
+
+test "the work and the issued list can be downloaded" {
+  play(() => {
+    plant = revised_plant()
+    plant.issue()
+    tab = plant.worker.open_tab("/jobs/{plant.job}")
+    tab.click("Download")
+    expect tab.downloads()[0].text().lines() == [
+      "Mark,Profile,Length,Holes,Needed,On hand,Keep,To rework,Scrap,From rework,Make new",
+      `B1,IPE200,6000,"50, 5950",1,6,1,5,0,0,0`,
+      "B2,HEA160,3000,,0,3,0,0,3,0,0",
+      "B3,L50X5,2000,,0,2,0,2,0,0,0",
+      `B4,IPE200,5800,"50, 5750",8,0,0,0,0,5,3`,
+      "B5,HEA160,3200,,4,0,0,0,0,0,4",
+      "B6,L50X5,2000,500,2,0,0,0,0,2,0",
+    ]
+
+    tab.visit("/jobs/{plant.job}/revisions?number=1")
+    tab.click("Download")
+    expect tab.downloads().last()?.text().contains(`Joist,IPE200,6000,"50, 5950",6,B1`) == true
+  })
+}

@@ -10,6 +10,7 @@ import ../../src/parts
 import ./job_layout { JobLayout }
 import ./part_dialogs { EditPartDialog, NewPartDialog }
 import ./parts_table { PartsTable }
+import ./paste_dialog { PasteDialog }
 import ./stage_notice { StageNotice }
 
 view PartsScreen(job: Text) at "/jobs/{job}/parts" in JobLayout {
@@ -18,6 +19,7 @@ view PartsScreen(job: Text) at "/jobs/{job}/parts" in JobLayout {
   live stage = await Server.checking.stage(job)
   live may_draft = @me.allowed.has(:draft)
   var is_adding = false
+  var is_pasting = false
   var editing_id: Text? = none
 
   <StageNotice stage={@stage}/>
@@ -30,17 +32,23 @@ view PartsScreen(job: Text) at "/jobs/{job}/parts" in JobLayout {
     </hgroup>
     if @may_draft {
       <div class="row end">
+        <button on.click={@is_pasting = true}>
+          <Icon name={icons.clipboard_paste}/>"Paste rows"
+        </button>
         <button class="primary" on.click={@is_adding = true}>
           <Icon name={icons.plus}/>"New part"
         </button>
       </div>
     }
   </header>
-  <PartsTable parts={@listed} has_actions={@may_draft}>
+  <PartsTable parts={@listed} file_name="draft-parts.csv" has_actions={@may_draft}>
     view actions(part) {
       <PartButtons job={job} part={part} on.edit={@editing_id = part.id}/>
     }
   </PartsTable>
+  if @is_pasting {
+    <PasteDialog job={job} listed={@listed.map(it => it.part)} on.close={@is_pasting = false}/>
+  }
   if @is_adding { <NewPartDialog job={job} on.close={@is_adding = false}/> }
   if @listed.first_where(it => it.part.id == @editing_id) is some(marked) {
     <EditPartDialog job={job} part={marked.part} on.close={@editing_id = none}/>

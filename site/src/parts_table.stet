@@ -1,8 +1,11 @@
 // A parts list as a table, whether it's a draft or an issued revision.
+import browser
 import fields
+import icons { Icon }
 import extra/data_table { Column, DataTable, actions_column, column }
 import ../../share/mark { MarkedPart }
 import ../../share/part { Part, list_positions }
+import ../../share/sheet
 import ./drawing { Thumbnail }
 import ./mark_tag { MarkTag }
 
@@ -48,7 +51,12 @@ fn columns(has_actions: Bool) -> List<Column> {
   shown
 }
 
-pub view PartsTable(parts: List<MarkedPart>, has_actions: Bool = false, actions: view(Part)) {
+pub view PartsTable(
+  parts: List<MarkedPart>,
+  file_name: Str,
+  has_actions: Bool = false,
+  actions: view(Part),
+) {
   live rows = List.filled_by(parts.size, i => row_for(i, parts[i]))
   live table = data_table.table(@rows, row => row.id, columns(has_actions))
   live pieces = parts.sum(it => it.part.quantity)
@@ -66,6 +74,11 @@ pub view PartsTable(parts: List<MarkedPart>, has_actions: Bool = false, actions:
       }
     }
     view buttons() {
+      <button on.click={Files.download(File([sheet.write_parts(parts)], file_name))}>
+        <Icon name={icons.download}/>"Download"
+      </button>
+    }
+    view filters() {
       <span class="muted">
         "{@pieces.with_noun("piece", "pieces")} in {@marks.with_noun("mark", "marks")}"
       </span>

@@ -34,6 +34,10 @@ view RevisionsScreen(job: Text, number: Int? = none) at "/jobs/{job}/revisions" 
   }
   <section>
     <h2>"All parts in revision {shown.number}"</h2>
-    <PartsTable key={shown.number} parts={shown.parts}/>
+    <PartsTable
+      key={shown.number}
+      parts={shown.parts}
+      file_name="parts-revision-{shown.number}.csv"
+    />
   </section>
 }

@@ -1,6 +1,9 @@
 // What the shop has to do to meet a job's latest revision.
+import browser
+import icons { Icon }
 import ../../share/mark { Mark }
 import ../../share/plan { Line }
+import ../../share/sheet
 import ../../share/work { Operation }
 import ../../src/account
 import ../../src/shop
@@ -17,6 +20,10 @@ view ShopScreen(job: Text) at "/jobs/{job}" in JobLayout {
   live plan = @worklist.plan
   live may_record = @me.allowed.has(:record)
   var recording: (Mark, Operation)? = none
+
+  fn download() {
+    Files.download(File([sheet.write_lines(@plan.lines)], "work-revision-{@worklist.revision}.csv"))
+  }
 
   if @worklist.revision == 0 {
     <p class="empty">"The shop's work appears here once a checker has issued the parts list."</p>
@@ -43,7 +50,12 @@ view ShopScreen(job: Text) at "/jobs/{job}" in JobLayout {
     }
   </ScrapSection>
   <section>
-    <h2>"Keep and make"</h2>
+    <header class="row">
+      <h2>"Keep and make"</h2>
+      <button class="ghost end" on.click={download()}>
+        <Icon name={icons.download}/>"Download"
+      </button>
+    </header>
     <LinesTable lines={@plan.lines.filter(line => line.needed > 0)} has_actions={@may_record}>
       view actions(line) {
         <RecordButton mark={line.design.mark} operation={:made} on.open={@recording = value}/>

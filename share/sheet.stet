@@ -1,0 +1,103 @@
+// Parts lists and plans as a spreadsheet has them.
+import csv
+import ./mark { MarkedPart }
+import ./part { Part, TypedPart, list_positions }
+import ./plan { Line }
+
+const part_columns: List<Text> = ["Part", "Profile", "Length", "Holes", "Quantity"]
+
+pub data BadSheet { message: Text }
+
+// Reads rows that were copied from a spreadsheet, or a CSV file's text. The parts have no ids yet.
+pub fn read_parts(text: Str) -> List<Part> {
+  rows = csv.rows(text, if text.has('\t') { '\t' } else { ',' }) catch e {
+    fail BadSheet { message: "Line {e.line} has a quotation mark that's out of place." }
+  }
+
+  has_header = rows.first() is some(first) and is_header(first)
+  width = if has_header { rows[0].size } else { part_columns.size }
+  var parts = Map<Text, Part>()
+  for i, cells in rows {
+    if (i == 0 and has_header) or cells.all(cell => cell.is_blank()) { continue }
+    part = read_row(i + 1, cells, width)
+    if parts.has(part.name_key()) { fail bad_row(i + 1, "An earlier row has the same name.") }
+    parts[part.name_key()] = part
+  }
+
+  parts.values()
+}
+
+fn is_header(cells: [Text]) -> Bool {
+  for i, column in part_columns {
+    cell = cells.get(i) else return false
+    if not cell.trim().lower_ascii().starts_with(column.lower_ascii()) { return false }
+  }
+
+  true
+}
+
+fn read_row(number: Int, cells: [Text], width: Int) -> Part {
+  if cells.size != width {
+    fail bad_row(number, "It should have {width} columns, and has {cells.size}.")
+  }
+
+  typed = TypedPart {
+    name: csv.unescape_formula(cells[0]),
+    profile: cells[1],
+    length: cells[2],
+    holes: cells[3],
+    quantity: cells[4],
+  }
+
+  typed.to_part("") catch problem { fail bad_row(number, problem.message) }
+}
+
+fn bad_row(number: Int, message: Str) -> BadSheet {
+  BadSheet { message: "Row {number}: {message}" }
+}
+
+// The listed parts that these rows would take the place of.
+pub fn replaced_by(listed: [Part], rows: [Part]) -> List<Part> {
+  names = Set.of(rows.map(row => row.name_key()))
+  listed.filter(part => names.has(part.name_key()))
+}
+
+pub fn write_parts(parts: [MarkedPart]) -> Text {
+  var sheet = csv.Writer.for_people(',')
+  sheet.write_row(part_columns + ["Mark"])
+  for marked in parts {
+    TypedPart { name, profile, length, holes, quantity } = marked.part.typed()
+    sheet.write_row([name, profile, length, holes, quantity, marked.mark.label()])
+  }
+
+  sheet.take_text()
+}
+
+pub fn write_lines(lines: [Line]) -> Text {
+  var sheet = csv.Writer.for_people(',')
+  sheet.write_row([
+    "Mark", "Profile", "Length", "Holes", "Needed", "On hand", "Keep", "To rework", "Scrap",
+    "From rework", "Make new",
+  ])
+  for line in lines {
+    shape = line.design.shape
+    design: List<Text> = [
+      line.design.mark.label(),
+      shape.profile,
+      "{shape.length}",
+      list_positions(shape.holes),
+    ]
+    figures = [
+      line.needed,
+      line.on_hand,
+      line.keep,
+      line.rework_out,
+      line.scrap,
+      line.rework_in,
+      line.make,
+    ]
+    sheet.write_row(design + figures.map(figure => "{figure}"))
+  }
+
+  sheet.take_text()
+}

@@ -1,0 +1,25 @@
+import ./mark { Mark }
+import ./part { typed }
+
+test "rows are read with tabs or commas, and with or without a header" {
+  text = each(
+    "Joist\tipe200\t6000\t50, 5950\t6\r\nPost\tIPE200\t3000\t\t1\r\n\t\t\t\t\r\n",
+    "Part name,Profile,Length (mm),Holes,Quantity\nJoist,IPE200,6000,50 5950,6\nPost,IPE200,3000,,1",
+  )
+  expect read_parts(text).map(it => it.typed())
+    == [typed("Joist", 6000, "50, 5950", 6), typed("Post", 3000)]
+}
+
+test "a bad row is named" {
+  (row, message) = each(
+    ("Joist,IPE200,6000,50,5950,6", "Row 2: It should have 5 columns, and has 6."),
+    ("Joist,IPE200,600,700,6", "Row 2: A hole at 700 isn't within a 600 mm bar."),
+    ("POST,IPE200,600,,6", "Row 2: An earlier row has the same name."),
+  )
+  expect read_parts("Post,IPE200,3000,,1\n{row}") fails e and e.message == message
+}
+
+test "a list that's downloaded can be pasted back" {
+  part = typed(each("Joist, \"long\"", "=A1", "-1 level", "007"), 6000, "50, 120").to_part("")
+  expect read_parts(write_parts([MarkedPart { part, mark: Mark(1) }])) == [part]
+}

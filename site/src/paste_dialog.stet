@@ -1,0 +1,47 @@
+// Takes many parts at once from a spreadsheet.
+import calls
+import widgets/dialog
+import ../../share/part { Part }
+import ../../share/sheet
+import ../../src/parts
+
+type Reading = rows(List<Part>) | refused(Text)
+
+fn read_text(text: Str) -> Reading {
+  :rows(sheet.read_parts(text) catch problem { return :refused(problem.message) })
+}
+
+pub view PasteDialog(job: Text, listed: [Part], on.close) {
+  var text = ""
+  live reading = read_text(@text)
+  live rows: List<Part> = if @reading is :rows(found) { found } else { [] }
+  live replaced = sheet.replaced_by(listed, @rows)
+
+  <dialog.Dialog class="roomy" aria-label="Paste from a spreadsheet" on.close={on.close()}>
+    <hgroup>
+      <h2>"Paste from a spreadsheet"</h2>
+      <p>
+        "Copy five columns: part, profile, length, holes and quantity. A row replaces any part that has its name, and the other parts stay."
+      </p>
+    </hgroup>
+    <form
+      on.submit={
+        await Server.parts.paste(job, @text, calls.Seen.of(@replaced))
+        on.close()
+      }
+    >
+      <textarea class="sheet" aria-label="Rows" value={edit @text} wrap="off" autofocus></textarea>
+      <p role="status">
+        if @reading is :refused(message) {
+          <span class="danger">{message}</span>
+        } else if not @rows.is_empty() {
+          "This adds {(@rows.size - @replaced.size).with_noun("part", "parts")} and replaces {@replaced.size}."
+        }
+      </p>
+      <footer>
+        <button type="button" on.click={on.close()}>"Cancel"</button>
+        <button class="primary" disabled={@rows.is_empty()}>"Save to the draft"</button>
+      </footer>
+    </form>
+  </dialog.Dialog>
+}
