@@ -3,8 +3,9 @@
 import calls
 import server/backend { User }
 import server/private_rows
+import ../share/mark { Design, Mark }
 import ./roles { Action }
-import ./state { DraftList, Job, State, drawing_office }
+import ./state { DraftList, IssuedMark, Job, State, drawing_office }
 
 pub fn may(user: User, action: Action) -> Bool { roles.may(roles.with_rank(user.role), action) }
 
@@ -50,3 +51,13 @@ pub fn draft(db: State, user: User, job_id: Str, action: Action) -> DraftList {
 }
 
 fn no_such_job() -> calls.CallError { calls.not_found("There's no such job.") }
+
+pub fn designs(db: State, user: User) -> List<Design> {
+  permit(user, :see_issued)
+  db.marks.all().map(row => Design { mark: row.key(), shape: row.value().shape })
+}
+
+pub fn issued_mark(db: State, user: User, mark: Mark) -> IssuedMark {
+  permit(user, :see_issued)
+  db.marks.get(mark) else fail calls.not_found("That mark has never been issued.")
+}

@@ -5,8 +5,10 @@ import ../share/part { typed }
 import ./account { joined, signed_in }
 import ./main { play }
 import ./people { invited }
-import ./plant { issued_plant }
+import ./plant { Plant, issued_plant }
 import ./parts
+import ./jobs
+import ./marks
 
 // This finds each export by itself, and fails if a role can use one that it should be refused. The
 // whole plant works on the same jobs, so those are listed as shared.
@@ -17,6 +19,7 @@ test "each route keeps users apart" with scenarios {
     :shared("/_calls/reset/*"),
     :shared("/_calls/checking/*"),
     :shared("/_calls/jobs/*"),
+    :shared("/_calls/marks/*"),
     :shared("/_calls/parts/*"),
     :shared("/_calls/revisions/*"),
     :shared("/_calls/shop/*"),
@@ -51,8 +54,7 @@ test "the shop can't tell what's in a draft" with scenarios {
 
 const for_anyone = "/_calls/account/* /_calls/reset/* /_calls/session /_calls/sign_out"
 
-const reading_issued =
-  "/_calls/jobs/list /_calls/jobs/one /_calls/shop/worklist /_calls/shop/log /_calls/revisions/*"
+const reading_issued = "/_calls/jobs/list /_calls/jobs/one /_calls/shop/worklist /_calls/shop/log /_calls/marks/* /_calls/revisions/*"
 
 const reading_drafts =
   "{reading_issued} /_calls/parts/list /_calls/checking/proposal /_calls/checking/stage"
@@ -71,6 +73,12 @@ fn set_up_users(name: Str) -> Customer {
   (checker, _) = invited("checker-{name}", :checker)
   (worker, _) = invited("shop-{name}", :shop)
   (leaver, leaver_id) = invited("left-{name}", :drafter)
+
+  plant = Plant { drafter, checker, worker, job: leaver.send(Server.jobs.add("{name}'s barn")) }
+  plant.add(typed("{name}'s joist", 6000))
+  plant.issue()
+  plant.record(1, :made, 2)
+  _ = worker.send(Server.marks.one(1))
   Customer {
     people: [copy drafter, copy checker, copy worker],
     staff: [copy admin],

@@ -5,6 +5,7 @@ import ./account
 import ./account_mail
 import ./checking
 import ./jobs
+import ./marks
 import ./parts
 import ./people
 import ./reset
@@ -24,6 +25,7 @@ pub fn add(edit router: backend.Router) {
   account.add_routes(edit router)
   checking.add_routes(edit router)
   jobs.add_routes(edit router)
+  marks.add_routes(edit router)
   parts.add_routes(edit router)
   people.add_routes(edit router)
   reset.add_routes(edit router)

@@ -7,6 +7,7 @@ import ./account_screen
 import ./check_screen
 import ./jobs_screen
 import ./log_screen
+import ./marks_screens
 import ./parts_screen
 import ./people_screen
 import ./reset_screens

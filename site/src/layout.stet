@@ -35,6 +35,9 @@ pub view Shell(children: view()) in Layout {
         <a href="/" aria-current={if @section == "jobs" { "page" }}>
           <Icon name={icons.clipboard_list}/>"Jobs"
         </a>
+        <a href="/marks" aria-current={if @section == "marks" { "page" }}>
+          <Icon name={icons.tag}/>"Marks"
+        </a>
         if @me.allowed.has(:manage_people) {
           <a href="/people" aria-current={if @section == "people" { "page" }}>
             <Icon name={icons.users}/>"People"

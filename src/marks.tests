@@ -1,0 +1,41 @@
+import test_tabs { css }
+import server/scenarios { wait }
+import ../share/part { typed }
+import ./jobs
+import ./main { play }
+import ./plant { Plant, issued_plant, revised_plant, table_rows }
+
+with scenarios, test_tabs
+
+test "the register has only issued marks, and can be sorted and searched" {
+  play(() => {
+    tab = revised_plant().worker.open_tab("/marks")
+    expect table_rows(tab) == ["B1 IPE200 6000 50, 5950", "B2 HEA160 3000", "B3 L50X5 2000"]
+    tab.click("Length (mm)")
+    expect tab.texts(css("tbody .mark")) == ["B3", "B2", "B1"]
+    tab.type("Search", "b2")
+    wait(1s)
+    expect table_rows(tab) == ["B2 HEA160 3000"]
+    tab.visit("/marks/4")
+    expect tab.is_visible("That mark has never been issued.")
+  })
+}
+
+test "a mark that has left a list still shows its shape, and each job that has had it" {
+  play(() => {
+    barn = issued_plant()
+    barn.record(1, :made, 4)
+    barn.shorten_joists()
+    depot = Plant { ..barn, job: barn.drafter.send(Server.jobs.add("Depot")) }
+    depot.add(typed("Rafter", 6000, "50, 5950", quantity: 2))
+    depot.add(typed("Lintel", 6000, "50, 5950", quantity: 3))
+    depot.issue()
+
+    tab = barn.worker.open_tab("/marks/1")
+    expect tab.texts(css(".drawing text")) == ["6000", "50", "5950"]
+    expect tab.texts(css("main li")) == [
+      "Barn No longer on the list 4 on hand, 0 needed",
+      "Depot Rafter, Lintel 0 on hand, 5 needed",
+    ]
+  })
+}
