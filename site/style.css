@@ -18,6 +18,8 @@
 
 .me { color: inherit; text-decoration: none; line-height: 1.2; --gap: 0.5rem }
 .me small { display: block }
+.progress { flex-wrap: nowrap }
+.progress progress { flex: none; width: 6rem }
 .short-form { max-width: 28rem }
 
 .entrance { max-width: 28rem; padding-top: 10vh }
@@ -34,15 +36,19 @@
 fieldset[name=code] { display: contents }
 
 /* A mark looks like the yellow paint that it's written in. */
-.mark { display: inline-block; padding: 0.05em 0.5em; border: 1px solid #d9ab12; border-radius: 3px; background: #ffdc5e; color: #2b2300; font-family: ui-monospace, monospace; font-weight: 700; white-space: nowrap }
+.mark { display: inline-block; padding: 0.05em 0.5em; border: 1px solid #d9ab12; border-radius: 3px; background: #ffdc5e; color: #2b2300; font-family: ui-monospace, monospace; font-weight: 700; text-decoration: none; white-space: nowrap }
 .mark.placeholder { border: 1px dashed var(--muted-foreground); background: none; color: var(--muted-foreground) }
+.turned { margin-inline-start: 0.4rem }
 
 dialog.roomy { width: 46rem }
 .part-fields { display: grid; grid-template-columns: 2fr 1.4fr 1fr 0.8fr; gap: 1rem }
-.preview { display: grid; place-items: center; min-height: 8.5rem; padding: 1rem 0.5rem; border-radius: var(--radius); background: var(--muted) }
+.count { max-width: 10rem; font-size: 1.25rem }
+.sheet { height: 14rem; field-sizing: fixed; font-family: ui-monospace, monospace }
+.preview { display: grid; gap: 0.75rem; place-items: center; min-height: 8.5rem; padding: 1rem 0.5rem; border-radius: var(--radius); background: var(--muted) }
 
 .job-panel { display: grid; grid-template-columns: minmax(0, 1fr); gap: 1.75rem }
 .job-panel > section { display: grid; grid-template-columns: minmax(0, 1fr); gap: 0.75rem }
+.job-panel > .alert { max-width: none; overflow-wrap: anywhere }
 
 .totals { display: grid; grid-template-columns: repeat(4, 1fr); gap: 0.75rem; margin: 0 }
 .totals > div { padding: 0.75rem 1rem; border-radius: var(--radius); background: color-mix(in srgb, var(--work) 9%, var(--card)) }
@@ -51,7 +57,7 @@ dialog.roomy { width: 46rem }
 .totals dt + dd { color: var(--work); font-size: 2rem; font-weight: 700; line-height: 1.2 }
 
 .batches { display: grid; grid-template-columns: repeat(auto-fill, minmax(min(28rem, 100%), 1fr)); gap: 1rem }
-.batch { align-content: start }
+.batch { align-content: start; break-inside: avoid }
 .batch h3 { font-size: 1.125rem }
 .steps { display: grid; gap: 0.25rem; margin: 0; padding-inline-start: 1.25rem; list-style: decimal }
 

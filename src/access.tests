@@ -75,9 +75,12 @@ fn set_up_users(name: Str) -> Customer {
   (leaver, leaver_id) = invited("left-{name}", :drafter)
 
   plant = Plant { drafter, checker, worker, job: leaver.send(Server.jobs.add("{name}'s barn")) }
-  plant.add(typed("{name}'s joist", 6000))
+  plant.add(typed("Joist", 6000))
   plant.issue()
   plant.record(1, :made, 2)
+  plant.shorten_joists()
+  plant.record(1, :reworked(Mark(2)), 1)
+  plant.add(typed("{name}'s post", 3000))
   _ = worker.send(Server.marks.one(1))
   Customer {
     people: [copy drafter, copy checker, copy worker],

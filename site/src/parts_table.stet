@@ -66,7 +66,7 @@ pub view PartsTable(
     view cell(row, field) {
       marked = parts.get(row.position) else return
       match field {
-        "mark" => <MarkTag mark={marked.mark}/>
+        "mark" => <PartMark marked={marked}/>
         "length" => "{row.length}"
         "sketch" => <Thumbnail shape={marked.part.shape}/>
         "actions" => actions(marked.part)
@@ -84,4 +84,14 @@ pub view PartsTable(
       </span>
     }
   </DataTable>
+}
+
+view PartMark(marked: MarkedPart) {
+  <MarkTag mark={marked.mark}/>
+  if marked.part.shape != marked.design().shape {
+    hint = "Its mark is drawn the other way round"
+    <span class="muted turned" role="img" aria-label={hint} data-tip={hint}>
+      <Icon name={icons.arrow_left_right}/>
+    </span>
+  }
 }

@@ -44,15 +44,15 @@ pub view ReworkSection(plan: Plan, buttons: view(Batch)) {
       for batch in plan.batches key (batch.from.mark, batch.to.mark) {
         <article class="card stack batch">
           <header class="row">
-            <h3>
-              "{batch.count} × "
-              <MarkTag mark={batch.from.mark}/>
-              " into "
-              <MarkTag mark={batch.to.mark}/>
-            </h3>
-            <span class="muted">
-              "{batch.from.shape.profile}, now {batch.from.shape.length} mm"
-            </span>
+            <hgroup>
+              <h3>
+                "{batch.count} × "
+                <MarkTag mark={batch.from.mark}/>
+                " into "
+                <MarkTag mark={batch.to.mark}/>
+              </h3>
+              <p>"{batch.from.shape.profile}, now {batch.from.shape.length} mm long"</p>
+            </hgroup>
             <div class="end">buttons(batch)</div>
           </header>
           <Instructions batch={batch}/>

@@ -60,6 +60,11 @@ pub view RecordDialog(
         <input class="count" name="count" type="number" inputmode="numeric" required autofocus/>
       </label>
       <p class="muted">"The plan calls for {planned_count(worklist.plan, line, @operation)}."</p>
+      if @operation is :made and line.rework_in > 0 {
+        <p class="alert warning">
+          "Another {line.rework_in} should come from rework. Record those under “Shorten and drill”."
+        </p>
+      }
       <footer>
         <button type="button" on.click={on.close()}>"Cancel"</button>
         <button class="primary">"Save"</button>
@@ -109,7 +114,7 @@ fn title(operation: Operation) -> Text {
 }
 
 table question(operation: Operation) -> Str {
-  :made        => "How many more have you made?"
+  :made        => "How many more have you made from new steel?"
   :reworked(_) => "How many have you reworked?"
   :scrapped    => "How many have you scrapped?"
 }
