@@ -46,7 +46,7 @@ The shop's counts:
 - Lengths and hole positions are whole millimeters, measured from the left end. A hole lies between
   the two ends, and no two are at the same position.
 - A bar is up to 50,000 mm long with up to 100 holes. A part's quantity is up to 9,999, and a job has
-  up to 2,000 parts.
+  up to 1,000 parts.
 - A profile's case and spacing don't matter, so "ipe 200" is IPE200. It isn't checked against a
   catalog, so UB203X133X25 and 203X133X25UB are different profiles.
 - A position such as "1,200", which could be one hole or two, is refused.

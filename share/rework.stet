@@ -78,8 +78,13 @@ fn cuts_that_fit(holes: [Int], wanted: Shape, spare: Int) -> List<Int> {
     every cut in 0..=spare { not fits(holes, cut, wanted) }
   }
 
+  // A hole that no cut can remove has to line up with a wanted one, which leaves few cuts to try.
+  if holes.first_where(hole => spare - clearance < hole < wanted.length + clearance) is some(kept) {
+    return those_that_fit(wanted.holes.map(hole => kept - hole), holes, wanted, spare)
+  }
+
   tried = cuts_to_try(holes, wanted, spare)
-  fitting = tried.filter(cut => 0 <= cut <= spare and leaves_only_wanted_holes(holes, cut, wanted))
+  fitting = those_that_fit(tried, holes, wanted, spare)
   if fitting.is_empty() {
     prove every cut in 0..=spare { not fits(holes, cut, wanted) } by {
       untried_cut_fails_too(holes, wanted, tried, cut)
@@ -89,6 +94,10 @@ fn cuts_that_fit(holes: [Int], wanted: Shape, spare: Int) -> List<Int> {
   fitting
 }
 
+fn those_that_fit(cuts: [Int], holes: [Int], wanted: Shape, spare: Int) -> List<Int> {
+  cuts.filter(cut => 0 <= cut <= spare and leaves_only_wanted_holes(holes, cut, wanted))
+}
+
 // The wanted bar can lie at either end of the piece, or where it reuses a hole, or just past a
 // hole.
 fn cuts_to_try(holes: [Int], wanted: Shape, spare: Int) -> List<Int> {
@@ -96,7 +105,9 @@ fn cuts_to_try(holes: [Int], wanted: Shape, spare: Int) -> List<Int> {
 
   at_ends: List<Int> = [0, spare]
   reusing_a_hole = holes.flat_map(hole => wanted.holes.map(wanted_hole => hole - wanted_hole))
-  at_ends + reusing_a_hole + holes.map(hole => hole + clearance)
+  cuts = at_ends + reusing_a_hole + holes.map(hole => hole + clearance)
+  prove has_every_stop(cuts, holes, wanted)
+  Set.of(cuts).into_list()  // Evenly spaced holes give the same cut many times over.
 }
 
 fn leaves_only_wanted_holes(holes: [Int], cut_left: Int, wanted: Shape) -> Bool {

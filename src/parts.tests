@@ -73,3 +73,12 @@ test "a paste saves nothing if a row is bad, or would replace a part that wasn't
     expect plant.parts().map(it => it.typed()) == [typed("Joist", 6000)]
   })
 }
+
+test "a job can have 1,000 parts, but no more" {
+  play(() => {
+    plant = new_plant()
+    plant.paste(List.filled_by(1_000, i => "P{i},L50,900,,1").join("\n"))
+    expect plant.add(typed("One more", 900)) fails e
+      and e.message.starts_with("A job can have up to 1000 parts.")
+  })
+}

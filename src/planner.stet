@@ -21,11 +21,11 @@ pub fn plan(tallies: [Tally]) -> Plan {
 
   spares = tallies.filter(tally => tally.spare() > 0)
   gaps = tallies.filter(tally => tally.missing() > 0)
-  options = possible_batches(spares, gaps)
-  counts = best_counts(spares, gaps, options)
   var batches = List<Batch>()
-  for i, option in options {
-    if counts[i] > 0 { batches.push(Batch { ..option, count: counts[i] }) }
+  for (pairing, count) in best_pairings(spares, gaps) {
+    (from, to) = (spares[pairing.spare].design, gaps[pairing.gap].design)
+    steps = rework.find(from.shape, to.shape) else panic("a pairing is made only if there's a way")
+    batches.push(Batch { from, to, count, steps })
   }
 
   Plan { lines: tallies.map(tally => line_for(tally, batches)), batches }
@@ -39,63 +39,50 @@ fn line_for(tally: Tally, batches: [Batch]) -> Line {
   Line { design, needed, on_hand, keep: min(needed, on_hand), rework_out, scrap, rework_in, make }
 }
 
-// Every way that spare pieces could fill a gap, each with the most pieces that it could take.
-fn possible_batches(spares: [Tally], gaps: [Tally]) -> List<Batch> {
-  claim every batch in result { rework.gives(batch.from.shape, batch.steps, batch.to.shape) }
+// A spare mark that could be reworked to fill a gap. Each is given by its position.
+data Pairing { spare: Size, gap: Size, operations: Int }
 
-  var options = List<Batch>()
-  for from in spares {
-    for to in gaps {
+fn possible_pairings(spares: [Tally], gaps: [Tally]) -> List<Pairing> {
+  var pairings = List<Pairing>()
+  for spare, from in spares {
+    for gap, to in gaps {
       steps = rework.find(from.design.shape, to.design.shape) else continue
-      options.push(Batch {
-        from: from.design,
-        to: to.design,
-        count: min(from.spare(), to.missing()),
-        steps,
-      })
+      pairings.push(Pairing { spare, gap, operations: steps.operations() })
     }
   }
 
-  options
+  pairings
 }
 
-data Edge { from: Int, to: Int, capacity: Int, cost: Int = 0 }
+data Edge { ends: (Int, Int), capacity: Int, cost: Int = 0 }
 
-// Returns how many pieces to give each option. Taking the easiest rework first could use up the
-// only piece that fits another gap. So pieces flow from spares to gaps, and the largest flow saves
-// the most steel, at the least cost in cuts and holes.
-fn best_counts(spares: [Tally], gaps: [Tally], options: [Batch]) -> List<u32> {
-  (source, sink) = (0, 1)
-  var nodes = Map<Mark, Int>()
-  for i, tally in spares + gaps { nodes[tally.design.mark] = i + 2 }
-
-  // The options come first, so that each one's edge has its position.
-  edges = options.map(option => Edge {
-    from: nodes[option.from.mark],
-    to: nodes[option.to.mark],
-    capacity: option.count,
-    cost: option.steps.operations(),
-  })
-    + spares.map(tally => Edge {
-      from: source,
-      to: nodes[tally.design.mark],
-      capacity: tally.spare(),
-    })
-    + gaps.map(tally => Edge {
-      from: nodes[tally.design.mark],
-      to: sink,
-      capacity: tally.missing(),
-    })
-
-  network = graph.Network.from_edges(nodes.size + 2, edges.map(edge => (edge.from, edge.to)))
-    else panic("every edge joins two of the nodes")
+// Returns the pairings to use, each with its number of pieces. Taking the easiest rework first
+// could use up the only piece that fits another gap. So pieces flow from spares to gaps, and the
+// largest flow saves the most of them, at the least cost in cuts and holes.
+fn best_pairings(spares: [Tally], gaps: [Tally]) -> List<(Pairing, Int)> {
+  pairings = possible_pairings(spares, gaps)
   most = gaps.sum(tally => tally.missing())
-  capacities = edges.map(edge => u32(min(edge.capacity, most)))
-  network.min_cost_flow(
-    source,
-    sink,
-    capacities,
-    edges.map(edge => u32(edge.cost)),
-    most,
-  ).edge_flows
+
+  // The nodes are the spares, the gaps, and then these two.
+  source = spares.size + gaps.size
+  sink = source + 1
+  var edges = pairings.map(it => Edge {
+    ends: (it.spare, spares.size + it.gap),
+    capacity: most,
+    cost: it.operations,
+  })
+
+  for i, tally in spares {
+    edges.push(Edge { ends: (source, i), capacity: min(tally.spare(), most) })
+  }
+
+  for i, tally in gaps {
+    edges.push(Edge { ends: (spares.size + i, sink), capacity: tally.missing() })
+  }
+
+  network = graph.Network.from_edges(sink + 1, edges.map(edge => edge.ends))
+    else panic("every edge joins two of the nodes")
+  (capacities, costs) = (edges.map(it => u32(it.capacity)), edges.map(it => u32(it.cost)))
+  flows = network.min_cost_flow(source, sink, capacities, costs, most).edge_flows
+  List.filled_by(pairings.size, i => (pairings[i], Int(flows[i]))).filter(((_, count)) => count > 0)
 }

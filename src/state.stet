@@ -28,8 +28,8 @@ pub JobIndexes is store.Indexes<Text, Job> {
   fn add_keys(edit self, _id: Text, job: Job) { @name.add_unique(unicode.name_key(job.name)) }
 }
 
-// A whole list is saved as one row and sent as one reply, which is why its size is limited.
-pub const max_parts = 2_000
+// A plan compares each spare mark with each missing one, which is why a list's size is limited.
+pub const max_parts = 1_000
 
 // Whose turn it is with a draft. The people are given by name.
 pub type Stage = drafting | awaiting_check(drafter: Text) | sent_back(checker: Text, reason: Note)
