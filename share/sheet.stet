@@ -56,12 +56,6 @@ fn bad_row(number: Int, message: Str) -> BadSheet {
   BadSheet { message: "Row {number}: {message}" }
 }
 
-// The listed parts that these rows would take the place of.
-pub fn replaced_by(listed: [Part], rows: [Part]) -> List<Part> {
-  names = Set.of(rows.map(row => row.name_key()))
-  listed.filter(part => names.has(part.name_key()))
-}
-
 pub fn write_parts(parts: [MarkedPart]) -> Text {
   var sheet = csv.Writer.for_people(',')
   sheet.write_row(part_columns + ["Mark"])

@@ -43,18 +43,18 @@ export mutation remove(user: User, edit db: State, job_id: Text, seen: Seen<Part
   save(edit db, job_id, draft, draft.parts.filter(it => it.id != saved.id))
 }
 
-// Saves every row or none. `replacing` is the parts that have the rows' names, as they were seen.
+// Saves every row or none. A row replaces any part that has its name.
 export mutation paste(
   user: User,
   edit db: State,
   edit tx: Tx,
   job_id: Text,
   text: Text,
-  replacing: Seen<List<Part>>,
+  seen: Seen<List<Part>>,
 ) {
   draft = access.draft(db, user, job_id, :draft)
   rows = sheet.read_parts(text) catch problem { fail calls.invalid(problem.message) }
-  replacing.check_unchanged(sheet.replaced_by(draft.parts, rows))
+  seen.check_unchanged(draft.parts)
 
   var by_name = Map.of(draft.parts, it => (it.name_key(), it))
   for row in rows {

@@ -59,6 +59,7 @@ pub fn Plant.part(self, name: Str) -> Part {
 
 pub fn Plant.add(self, part: TypedPart) { @drafter.send(Server.parts.add(@job, part)) }
 
+// Pastes as someone whose screen shows an empty list.
 pub fn Plant.paste(self, new_rows: Str) {
   @drafter.send(Server.parts.paste(@job, new_rows, Seen.of([])))
 }

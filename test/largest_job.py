@@ -42,7 +42,7 @@ def row(number, length, holes):
 def issue(job, bars):
     rows = [row(number, *bar) for number, bar in enumerate(bars)]
     listed = [marked["part"] for marked in call("parts/list", job_id=job)]
-    call("parts/paste", job_id=job, text="\n".join(rows), replacing=listed)
+    call("parts/paste", job_id=job, text="\n".join(rows), seen=listed)
     call("checking/issue", seen=call("checking/proposal", job_id=job)["version"], note="")
 
 

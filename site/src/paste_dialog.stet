@@ -11,11 +11,13 @@ fn read_text(text: Str) -> Reading {
   :rows(sheet.read_parts(text) catch problem { return :refused(problem.message) })
 }
 
-pub view PasteDialog(job: Text, listed: [Part], on.close) {
+pub view PasteDialog(job: Text, listed: List<Part>, on.close) {
   var text = ""
   live reading = read_text(@text)
   live rows: List<Part> = if @reading is :rows(found) { found } else { [] }
-  live replaced = sheet.replaced_by(listed, @rows)
+  live names = Set.of(listed.map(part => part.name_key()))
+  live replaced = @rows.count(row => @names.has(row.name_key()))
+  live decision = calls.deciding_on(listed)
 
   <dialog.Dialog class="roomy" aria-label="Paste from a spreadsheet" on.close={on.close()}>
     <hgroup>
@@ -26,7 +28,7 @@ pub view PasteDialog(job: Text, listed: [Part], on.close) {
     </hgroup>
     <form
       on.submit={
-        await Server.parts.paste(job, @text, calls.Seen.of(@replaced))
+        await Server.parts.paste(job, @text, @decision.seen)
         on.close()
       }
     >
@@ -35,7 +37,7 @@ pub view PasteDialog(job: Text, listed: [Part], on.close) {
         if @reading is :refused(message) {
           <span class="danger">{message}</span>
         } else if not @rows.is_empty() {
-          "This adds {(@rows.size - @replaced.size).with_noun("part", "parts")} and replaces {@replaced.size}."
+          "This adds {(@rows.size - @replaced).with_noun("part", "parts")} and replaces {@replaced}."
         }
       </p>
       <footer>
