@@ -1,5 +1,6 @@
 // How one parts list differs from an earlier one.
 import ./mark { MarkedPart }
+import ./part { Part }
 
 pub type Change =
   | added(MarkedPart)
@@ -10,6 +11,18 @@ pub type Change =
 pub fn Change.latest(self) -> MarkedPart {
   match self {
     :added(marked) | :changed(_, marked) | :removed(marked) => marked
+  }
+}
+
+// A change without its marks, since a placeholder is renumbered when other parts change.
+pub data PartChange { key part_id: Text, before: Part?, after: Part? }
+
+pub fn Change.unmarked(self) -> PartChange {
+  part_id = @latest().part.id
+  match self {
+    :added(after) => PartChange { part_id, before: none, after: after.part }
+    :changed(before, after) => PartChange { part_id, before: before.part, after: after.part }
+    :removed(before) => PartChange { part_id, before: before.part, after: none }
   }
 }
 

@@ -82,3 +82,20 @@ test "a draft goes to the checker, comes back with a reason, and goes again" {
     expect desk.has_text(css(".alert"), "may not be finished")
   })
 }
+
+test "a drafter takes back each change, until the draft is the issued list again" {
+  play(() => {
+    plant = revised_plant()
+    plant.remove("Joist")
+    expect not plant.checker.open_tab("/jobs/{plant.job}/check")
+      .is_visible("Take back the change to Post")
+    tab = plant.drafter.open_tab("/jobs/{plant.job}/check")
+    for name in ["Post", "Brace", "Tie", "Joist", "Edge joist", "Loft joist"] {
+      wait(1s)
+      tab.click("Take back the change to {name}")
+      tab.click("Take it back")
+    }
+
+    expect tab.is_visible("The draft has no changes to issue.")
+  })
+}

@@ -1,6 +1,7 @@
 // A job's draft list, which drafters change. The shop sees none of it until it's issued.
 import calls { Edit, Seen }
 import server/backend { Tx, User }
+import ../share/changes { PartChange }
 import ../share/mark { MarkedPart }
 import ../share/part { Part, TypedPart }
 import ../share/sheet
@@ -63,6 +64,26 @@ export mutation paste(
   }
 
   save(edit db, job_id, draft, by_name.values())
+}
+
+// Puts one part back as it was last issued.
+export mutation revert(user: User, edit db: State, job_id: Text, seen: Seen<PartChange>) {
+  draft = access.draft(db, user, job_id, :draft)
+  part_id = seen.value.part_id
+  pending = changes.between(db.issued_parts(job_id), marking.preview(db, draft.parts))
+  change = pending.first_where(it => it.latest().part.id == part_id)
+    else fail calls.invalid("That change has already been issued or taken back.")
+  seen.check_unchanged(change.unmarked())
+
+  issued = Map.of(db.issued_parts(job_id), it => (it.part.id, it.part))
+  var parts = draft.parts.filter(it => it.id != part_id)
+  if issued.get(part_id) is some(original) {
+    check_name_is_free(draft, original)
+    parts.push(original)
+    parts.sort_by(it => issued.position(it.id) else issued.size)
+  }
+
+  save(edit db, job_id, draft, parts)
 }
 
 fn read_part(typed: TypedPart, id: Str) -> Part {

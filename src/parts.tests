@@ -82,3 +82,15 @@ test "a job can have 1,000 parts, but no more" {
       and e.message.starts_with("A job can have up to 1000 parts.")
   })
 }
+
+test "only a drafter takes back a change, and only until it's issued" {
+  play(() => {
+    plant = new_plant()
+    plant.add(typed("Joist", 6000))
+    reverting = Server.parts.revert(plant.job, Seen.of(plant.changes()[0].unmarked()))
+    expect plant.checker.send(reverting) fails e and e.kind is :forbidden
+    plant.issue()
+    expect plant.drafter.send(reverting) fails e
+      and e.message == "That change has already been issued or taken back."
+  })
+}

@@ -86,6 +86,6 @@ test "pasted rows add parts, and replace those that have their names" {
       "Tie New 1 IPE200 2000 1",
     ]
     tab.click("Check and issue")
-    expect table_rows(tab)[0] == "Joist Changed B1 IPE200 6000 50, 5950 6 9"
+    expect table_rows(tab)[0] == "Joist Changed B1 IPE200 6000 50, 5950 6 9 Take back"
   })
 }

@@ -2,6 +2,7 @@
 import calls { Edit, Seen }
 import test_tabs { BrowserTab, css }
 import server/scenarios { TestClient }
+import ../share/changes { Change }
 import ../share/mark { Mark }
 import ../share/part { Part, Quantity, TypedPart, typed }
 import ../share/work { Operation }
@@ -73,6 +74,8 @@ pub fn Plant.change(self, part: TypedPart) {
 pub fn Plant.remove(self, name: Str) {
   @drafter.send(Server.parts.remove(@job, Seen.of(@part(name))))
 }
+
+pub fn Plant.changes(self) -> List<Change> { @checker.send(Server.checking.proposal(@job)).changes }
 
 pub fn Plant.seen_draft(self) -> Seen<Version> {
   Seen.of(@checker.send(Server.checking.proposal(@job)).version)

@@ -1,6 +1,6 @@
 // The parts that a revision adds, changes or removes, with each old value struck out.
 import fields
-import extra/data_table { Column, column }
+import extra/data_table { Column, actions_column, column }
 import ../../share/changes { Change }
 import ../../share/mark { MarkedPart }
 import ../../share/part { list_positions }
@@ -10,8 +10,8 @@ data ChangeRow { position: Size, id: Text, name: Text }
 
 ChangeRow is fields.Fields
 
-fn columns() -> List<Column> {
-  [
+fn columns(has_actions: Bool) -> List<Column> {
+  var shown: List<Column> = [
     column("name", "Part", cell_class: "wrap"),
     column("kind", "Change", cell_class: "card-top", has_data: false),
     column("mark", "Mark", has_data: false),
@@ -20,20 +20,23 @@ fn columns() -> List<Column> {
     column("holes", "Holes at (mm)", cell_class: "wrap", has_data: false),
     column("quantity", "Quantity", numeric: true, has_data: false),
   ]
+
+  if has_actions { shown.push(actions_column("Take back", 110)) }
+  shown
 }
 
-pub view ChangesTable(changes: List<Change>) {
+pub view ChangesTable(changes: List<Change>, has_actions: Bool = false, actions: view(Change)) {
   live rows = List.filled_by(changes.size, position => {
     latest = changes[position].latest()
     ChangeRow { position, id: latest.part.id, name: latest.part.name }
   })
 
-  live table = data_table.table(@rows, row => row.id, columns())
+  live table = data_table.table(@rows, row => row.id, columns(has_actions))
 
   <data_table.Table table={@table} label="Changed parts" class="changes">
     view cell(row, field) {
       change = changes.get(row.position) else return
-      <ChangeCell change={change} field={field}/>
+      if field == "actions" { actions(change) } else { <ChangeCell change={change} field={field}/> }
     }
   </data_table.Table>
   if changes.size > @table.page.size {

@@ -1,6 +1,10 @@
 // What issuing a draft would change, and what that would mean for the steel that's already cut.
+import calls
+import widgets/dialog
+import ../../share/changes { Change }
 import ../../src/account
 import ../../src/checking
+import ../../src/parts
 import ./changes_table { ChangesTable }
 import ./decisions { Decisions }
 import ./job_layout { JobLayout }
@@ -27,7 +31,9 @@ view CheckScreen(job: Text) at "/jobs/{job}/check" in JobLayout {
       </h2>
       <Decisions proposal={@proposal} allowed={@me.allowed}/>
     </header>
-    <ChangesTable changes={@proposal.changes}/>
+    <ChangesTable changes={@proposal.changes} has_actions={@me.allowed.has(:draft)}>
+      view actions(change) { <RevertButton job={job} change={change}/> }
+    </ChangesTable>
   </section>
   <section>
     <h2>"If this were issued now, the shop would"</h2>
@@ -35,4 +41,21 @@ view CheckScreen(job: Text) at "/jobs/{job}/check" in JobLayout {
   </section>
   <ReworkSection plan={@proposal.plan}/>
   <ScrapSection plan={@proposal.plan}/>
+}
+
+view RevertButton(job: Text, change: Change) {
+  live decision = calls.deciding_on(change.unmarked())
+  live label: Text = "Take back the change to {change.latest().part.name}"
+
+  <button
+    class="ghost small"
+    aria-label={@label}
+    on.click={
+      if await dialog.confirm("{@label}?", accept: "Take it back") {
+        await Server.parts.revert(job, @decision.seen)
+      }
+    }
+  >
+    "Take back"
+  </button>
 }
