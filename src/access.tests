@@ -1,6 +1,7 @@
 import server/access_test { Customer }
 import server/scenarios { anonymous }
 import server/two_worlds
+import ../share/changes { PartChange }
 import ../share/part { typed }
 import ./account { joined, signed_in }
 import ./main { play }
@@ -49,12 +50,21 @@ test "the shop can't tell what's in a draft" with scenarios {
     _ = worlds.secretly(owner: plant.drafter, outsiders: [plant.worker, anonymous()], () => {
       plant.drafter.post_call(Server.parts.add(plant.job, typed("Post", 3000)))
     })
+
+    // The test can't make up arguments for this one.
+    guess = PartChange { part_id: "1", before: none, after: typed("Post", 3000).to_part("1") }
+    for outsider in [copy plant.worker, anonymous()] {
+      _ = outsider.post_call(Server.parts.revert(plant.job, calls.Seen.of(guess)))
+    }
   })
 }
 
 const for_anyone = "/_calls/account/* /_calls/reset/* /_calls/session /_calls/sign_out"
 
-const reading_issued = "/_calls/jobs/list /_calls/jobs/one /_calls/shop/worklist /_calls/shop/log /_calls/marks/* /_calls/revisions/*"
+const reading_issued = """
+  /_calls/jobs/list /_calls/jobs/one /_calls/shop/worklist /_calls/shop/log /_calls/marks/*
+  /_calls/revisions/*
+  """
 
 const reading_drafts =
   "{reading_issued} /_calls/parts/list /_calls/checking/proposal /_calls/checking/stage"
@@ -82,6 +92,7 @@ fn set_up_users(name: Str) -> Customer {
   plant.record(1, :reworked(Mark(2)), 1)
   plant.add(typed("{name}'s post", 3000))
   _ = worker.send(Server.marks.one(1))
+  _ = leaver.send(Server.parts.list(plant.job))
   Customer {
     people: [copy drafter, copy checker, copy worker],
     staff: [copy admin],

@@ -16,8 +16,15 @@ pub fn plan(tallies: [Tally]) -> Plan {
     rework.gives(batch.from.shape, batch.steps, batch.to.shape)
   }
 
-  // A piece that's needed as it is never goes to the saw or the skip.
-  claim every line in result.lines { line.keep == min(line.needed, line.on_hand) }
+  // A piece that's needed as it is never gets reworked or scrapped.
+  claim result.lines.size == tallies.size
+  claim every i in 0..tallies.size {
+    (line, tally) = (result.lines[i], tallies[i])
+    line.design == tally.design
+      and line.needed == tally.needed
+      and line.on_hand == tally.on_hand
+      and line.keep == min(tally.needed, tally.on_hand)
+  }
 
   spares = tallies.filter(tally => tally.spare() > 0)
   gaps = tallies.filter(tally => tally.missing() > 0)

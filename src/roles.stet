@@ -37,6 +37,13 @@ pub table may(role: Role, action: Action) -> Bool {
   _                    | _           => false
 }
 
+// The store's rules rely on `may`, so this says in other words who can change what.
+claim every role: Role {
+  may(role, :draft) == (role is :drafter | :admin)
+    and may(role, :issue) == (role is :checker | :admin)
+    and may(role, :record) == (role is :shop | :admin)
+}
+
 // Nobody but an admin can issue their own drafting.
 claim every role: Role {
   role is :admin or not (may(role, :draft) and may(role, :issue))

@@ -65,7 +65,8 @@ pub type State {
   pub jobs: store.Table<Text, Job, store.InMemory, JobIndexes> = store.Table(),  // by id
   pub drafts: store.Table<Text, Private<DraftList>> = store.Table(),             // by job id
   pub marks: store.Table<Mark, IssuedMark, store.InMemory, MarkIndexes> = store.Table(),
-  // by job id and number, from 1
+
+  // By job id and number, which counts from 1.
   pub revisions: store.Table<(Text, Int), Revision> = store.Table(),
 
   // By job id and the entry's id.
@@ -103,7 +104,7 @@ pub const store_options: saved_state.Options = saved_state.Options {
     token_transport: :cookie,
     names: :confirmed_emails,
     // So that an admin who leaves can be removed by another. Any admin can then demote or disable
-    // the rest, so say that in your README.
+    // the rest.
     top_role: Role.admin.rank(),
   },
 }
