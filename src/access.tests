@@ -92,7 +92,6 @@ fn set_up_users(name: Str) -> Customer {
   plant.record(1, :reworked(Mark(2)), 1)
   plant.add(typed("{name}'s post", 3000))
   _ = worker.send(Server.marks.one(1))
-  _ = leaver.send(Server.parts.list(plant.job))
   Customer {
     people: [copy drafter, copy checker, copy worker],
     staff: [copy admin],

@@ -65,6 +65,7 @@ test "a draft goes to the checker, comes back with a reason, and goes again" {
     office.click("Ask for a check")
     wait(2s)
     expect desk.texts(css(".alert")) == ["dana has asked for this list to be checked."]
+    expect desk.is_visible("Waiting for a check")
 
     desk.click("Send back")
     desk.click("Send")
@@ -74,6 +75,7 @@ test "a draft goes to the checker, comes back with a reason, and goes again" {
     plant.change(typed("Post", 3000, "60"))
     office.visit("/jobs/{plant.job}/parts")
     expect office.texts(css(".alert")) == ["chris sent this list back: It needs a hole."]
+    expect office.is_visible("Sent back")
 
     office.click("Check and issue")
     office.click("Ask for a check")

@@ -28,6 +28,7 @@ test "a drafter enters two mirrored parts, and sees them share a mark" {
     tab.click("Close")
     expect table_rows(tab) == ["Left New 1 IPE200 4000 1000 2", "Right New 1 IPE200 4000 3000 3"]
     expect tab.is_visible("5 pieces in 1 mark")
+    expect tab.attribute(css("tr:last-child .thumbnail circle"), "cx") == "75%"
     expect tab.count(css(".turned")) == 1 and tab.count(css("tr:last-child .turned")) == 1
   })
 }

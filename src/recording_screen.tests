@@ -27,8 +27,15 @@ test "a worker makes joists, hears of a revision, and reworks them" {
     expect totals(tab) == ["0", "4", "0", "2"]
     tab.click("Record B1 reworked into B2")
     expect tab.is_visible("The plan calls for 4.")
+    expect tab.texts(css("dialog .drawing text")) == ["−200", "5800", "50", "5750"]
     save(tab, 3)
     expect totals(tab) == ["3", "1", "0", "2"] and tab.is_visible("Reworked 3 × B1 into B2")
+
+    tab.click("Record B2 made")
+    expect tab.texts(css("dialog .drawing text")) == ["5800", "50", "5750"]
+    expect tab.is_visible("The plan calls for 2.")
+    expect tab.has_text(css("dialog.roomy"), "3 on hand, 6 needed.")
+    expect tab.has_text(css("dialog .alert"), "Another 1 should come from rework.")
   })
 }
 

@@ -3,6 +3,8 @@ import server/scenarios
 import ../share/part { typed }
 import ./main { play }
 import ./plant { Plant, issued_plant }
+import ./jobs
+import ./revisions
 
 with scenarios
 
@@ -118,5 +120,18 @@ test "only the shop records or undoes work" {
       expect undo_entry(impostor, 0) fails e
         and e.message == "Only a shop worker can record pieces."
     }
+  })
+}
+
+test "jobs that share a mark keep their own pieces, logs and revisions" {
+  play(() => {
+    barn = issued_plant()
+    depot = Plant { ..barn, job: barn.drafter.send(Server.jobs.add("Depot")) }
+    depot.add(typed("Rafter", 6000, "50, 5950"))
+    depot.issue()
+    depot.record(1, :made, 5)
+    expect barn.counts() == [0] and depot.counts() == [5]
+    expect barn.worker.send(Server.shop.log(barn.job, none)).items.is_empty()
+    expect barn.worker.send(Server.revisions.list(barn.job)).size == 1
   })
 }
