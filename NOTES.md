@@ -34,7 +34,7 @@ The work to do:
 - Every piece on hand is kept, reworked or scrapped, and every piece that's needed is kept, reworked
   or made new. None is counted twice.
 - A piece that's still needed as it is stays as it is.
-- No other plan would scrap fewer pieces, or make fewer new.
+- No other plan that gets one piece from each would scrap fewer, or make fewer new.
 
 The shop's counts:
 - A count is what the shop's log adds up to, and is never below zero.
