@@ -48,7 +48,7 @@ view FinishedBar(shape: Shape, start: Int, span: Int, new_holes: [Int]) {
   live left = percent(start, span)
   live right = percent(start + shape.length, span)
   live centers = shape.holes.map(hole => percent(start + hole, span))
-  live figures = spread(@centers, if is_crowded(shape) { 4.0 } else { 10.0 })
+  live figures = spread(@centers, if is_crowded(shape) { 4.5 } else { 13.0 })
 
   <g>
     <rect class="steel" x="{@left}%" y="32" width="{@right - @left}%" height="36"/>
