@@ -1,16 +1,19 @@
 // The parts that a revision adds, changes or removes, with each old value struck out.
+import calls
 import fields
 import extra/data_table { Column, actions_column, column }
+import widgets/dialog
 import ../../share/changes { Change }
 import ../../share/mark { MarkedPart }
 import ../../share/part { list_positions }
+import ../../src/parts
 import ./mark_tag { MarkTag }
 
 data ChangeRow { position: Size, id: Text, name: Text }
 
 ChangeRow is fields.Fields
 
-fn columns(has_actions: Bool) -> List<Column> {
+fn columns(may_revert: Bool) -> List<Column> {
   var shown: List<Column> = [
     column("name", "Part", cell_class: "wrap"),
     column("kind", "Change", cell_class: "card-top", has_data: false),
@@ -21,22 +24,26 @@ fn columns(has_actions: Bool) -> List<Column> {
     column("quantity", "Quantity", numeric: true, has_data: false),
   ]
 
-  if has_actions { shown.push(actions_column("Take back", 110)) }
+  if may_revert { shown.push(actions_column("Take back", 110)) }
   shown
 }
 
-pub view ChangesTable(changes: List<Change>, has_actions: Bool = false, actions: view(Change)) {
+pub view ChangesTable(job: Text, changes: List<Change>, may_revert: Bool = false) {
   live rows = List.filled_by(changes.size, position => {
     latest = changes[position].latest()
     ChangeRow { position, id: latest.part.id, name: latest.part.name }
   })
 
-  live table = data_table.table(@rows, row => row.id, columns(has_actions))
+  live table = data_table.table(@rows, row => row.id, columns(may_revert))
 
   <data_table.Table table={@table} label="Changed parts" class="changes">
     view cell(row, field) {
       change = changes.get(row.position) else return
-      if field == "actions" { actions(change) } else { <ChangeCell change={change} field={field}/> }
+      if field == "actions" {
+        <RevertButton job={job} change={change}/>
+      } else {
+        <ChangeCell change={change} field={field}/>
+      }
     }
   </data_table.Table>
   if changes.size > @table.page.size {
@@ -71,4 +78,21 @@ fn text_of(marked: MarkedPart, field: Str) -> Text {
     "quantity" => "{marked.part.quantity}"
     else => marked.part.name
   }
+}
+
+view RevertButton(job: Text, change: Change) {
+  live decision = calls.deciding_on(change.unmarked())
+  live label: Text = "Take back the change to {change.latest().part.name}"
+
+  <button
+    class="ghost small"
+    aria-label={@label}
+    on.click={
+      if await dialog.confirm("{@label}?", accept: "Take it back") {
+        await Server.parts.revert(job, @decision.seen)
+      }
+    }
+  >
+    "Take back"
+  </button>
 }

@@ -1,10 +1,6 @@
 // What issuing a draft would change, and what that would mean for the steel that's already cut.
-import calls
-import widgets/dialog
-import ../../share/changes { Change }
 import ../../src/account
 import ../../src/checking
-import ../../src/parts
 import ./changes_table { ChangesTable }
 import ./decisions { Decisions }
 import ./job_layout { JobLayout }
@@ -31,9 +27,7 @@ view CheckScreen(job: Text) at "/jobs/{job}/check" in JobLayout {
       </h2>
       <Decisions proposal={@proposal} allowed={@me.allowed}/>
     </header>
-    <ChangesTable changes={@proposal.changes} has_actions={@me.allowed.has(:draft)}>
-      view actions(change) { <RevertButton job={job} change={change}/> }
-    </ChangesTable>
+    <ChangesTable job={job} changes={@proposal.changes} may_revert={@me.allowed.has(:draft)}/>
   </section>
   <section>
     <h2>"If this were issued now, the shop would"</h2>
@@ -41,21 +35,4 @@ view CheckScreen(job: Text) at "/jobs/{job}/check" in JobLayout {
   </section>
   <ReworkSection plan={@proposal.plan}/>
   <ScrapSection plan={@proposal.plan}/>
-}
-
-view RevertButton(job: Text, change: Change) {
-  live decision = calls.deciding_on(change.unmarked())
-  live label: Text = "Take back the change to {change.latest().part.name}"
-
-  <button
-    class="ghost small"
-    aria-label={@label}
-    on.click={
-      if await dialog.confirm("{@label}?", accept: "Take it back") {
-        await Server.parts.revert(job, @decision.seen)
-      }
-    }
-  >
-    "Take back"
-  </button>
 }

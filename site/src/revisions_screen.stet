@@ -29,7 +29,7 @@ view RevisionsScreen(job: Text, number: Int? = none) at "/jobs/{job}/revisions" 
   if shown.number > 1 {
     <section>
       <h2>"Changes from revision {shown.number - 1}"</h2>
-      <ChangesTable key={shown.number} changes={shown.changes}/>
+      <ChangesTable key={shown.number} job={job} changes={shown.changes}/>
     </section>
   }
   <section>
