@@ -1,15 +1,7 @@
 # Notes
 
 ## Open questions
-- **How wide is a hole?** The brief gives only positions, but a cut just beside a hole would leave
-  part of it in the bar's end. We take every hole to be the same size and under 40 mm across, so a
-  hole that's cut away has its center at least 20 mm beyond the cut.
-- **Can every profile be turned end for end?** We take it that it can, as the brief says. A hole has
-  no face or gauge here, so the app can't tell a left-hand angle from a right-hand one.
-- **Is a mark the plant's or a job's?** We made it the plant's, so B7 is one shape on every job.
-  Pieces belong to their job, and one job's spares aren't offered to another.
-- **May one person both draft and issue?** Only an admin, who can stand in for any role. The
-  revision records who issued it.
+None.
 
 ## Rules that always hold
 Who may see and do what:
@@ -22,8 +14,14 @@ Who may see and do what:
 | Checker | The same as a drafter | Issues a list, or sends it back |
 | Admin | Everything, and email addresses | All of the above, and gives out roles |
 
+Only an admin may both draft and issue. A revision records who issued it.
+
 Marks and revisions:
 - Parts that are identical, or that match when one is turned end for end, share a mark. No others do.
+- Every profile can be turned end for end. A hole has no face or gauge, so a left-hand angle isn't
+  told from a right-hand one.
+- A mark is the plant's, so B7 is one shape on every job. Pieces are a job's, and one job's spares
+  aren't offered to another.
 - Once issued, a mark never comes to mean a different shape, and is never removed.
 - An issued revision never changes.
 - A checker issues exactly the list that they were looking at.
@@ -31,6 +29,7 @@ Marks and revisions:
 The work to do:
 - Suggested rework never leaves an unwanted hole, or part of one. It gives exactly the wanted
   profile, length and holes, by cutting and drilling alone.
+- A hole that's cut away has its center at least 20 mm beyond the cut.
 - Every piece on hand is kept, reworked or scrapped, and every piece that's needed is kept, reworked
   or made new. None is counted twice.
 - A piece that's still needed as it is stays as it is.
