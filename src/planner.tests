@@ -9,6 +9,10 @@ fn moves(planned: Plan) -> List<Text> {
   planned.batches.map(batch => "{batch.count} {batch.from.mark.label()} to {batch.to.mark.label()}")
 }
 
+fn new_steel(planned: Plan) -> Int {
+  planned.lines.sum(line => line.make * line.design.shape.length)
+}
+
 expect plan([]) == Plan { lines: [], batches: [] }
 
 test "pieces are kept first, then reworked, and only then scrapped or made" {
@@ -42,6 +46,65 @@ test "of two spare pieces, the one that takes less work is used" {
   ])
 
   expect moves(planned) == ["1 B2 to B3"]
+}
+
+// The beams that were made, B1, are now wanted shorter, as B2, along with stubs, B3.
+fn beams_and_stubs(made: Size) -> (List<Text>, Int) {
+  planned = plan([
+    tally(1, bar(12_000, [50, 11_950]), on_hand: made),
+    tally(2, bar(11_800, [50, 120, 11_680, 11_750]), needed: 10),
+    tally(3, bar(300, [50]), needed: 10),
+  ])
+
+  (moves(planned), new_steel(planned))
+}
+
+test "long beams become stubs only once no long beam is missing" {
+  expect beams_and_stubs(10) == (["10 B1 to B2"], 3000)
+  expect beams_and_stubs(12) == (["10 B1 to B2", "2 B1 to B3"], 2400)
+  expect beams_and_stubs(4) == (["4 B1 to B2"], 73_800)
+}
+
+test "a millimeter of new steel outweighs ten holes" {
+  planned = plan([
+    tally(1, bar(6000), on_hand: 1),
+    tally(2, bar(5000), needed: 1),
+    tally(3, bar(5001, List.filled_by(10, i => 100 * (i + 1))), needed: 1),
+  ])
+
+  expect moves(planned) == ["1 B1 to B3"] and new_steel(planned) == 5000
+}
+
+test "where the new steel is equal, the piece becomes the one that takes less work" {
+  planned = plan([
+    tally(1, bar(6000), on_hand: 1),
+    tally(2, bar(5000, [100, 200, 300]), needed: 1),
+    tally(3, bar(5000, [100]), needed: 1),
+  ])
+
+  expect moves(planned) == ["1 B1 to B3"] and new_steel(planned) == 5000
+}
+
+test "with too few pieces to go round, the shortest bar is the one that's made new" {
+  planned = plan([
+    tally(1, bar(6000), on_hand: 1),
+    tally(2, bar(4000), on_hand: 1),
+    tally(3, bar(5000, [100, 200, 300]), needed: 1),
+    tally(4, bar(3500, [100, 200]), needed: 1),
+    tally(5, bar(500), needed: 1),
+  ])
+
+  expect moves(planned) == ["1 B1 to B3", "1 B2 to B4"] and new_steel(planned) == 500
+}
+
+test "steel isn't saved by leaving an unwanted hole" {
+  planned = plan([
+    tally(1, bar(6000, [3000]), on_hand: 1),
+    tally(2, bar(5000), needed: 1),
+    tally(3, bar(1000), needed: 1),
+  ])
+
+  expect moves(planned) == ["1 B1 to B3"] and new_steel(planned) == 5000
 }
 
 // ## Against a plain version

@@ -37,6 +37,45 @@ test "after a revision, the shop sees what to keep, rework, scrap and make" {
   })
 }
 
+test "the checker, the shop and its download all have the beams shortened and the stubs made new" {
+  play(() => {
+    plant = new_plant()
+    plant.add(typed("Beam", 12_000, "50, 11950", quantity: 10))
+    plant.issue()
+    plant.record(1, :made, 10)
+    plant.change(typed("Beam", 11_800, "50, 120, 11680, 11750", quantity: 10))
+    plant.add(typed("Stub", 300, "50", quantity: 10))
+    totals: List<Text> = [
+      "Keep 0 of 20 needed",
+      "Rework 10 shorten 10, drill 10",
+      "Scrap 0 0.0 m of steel",
+      "Make new 10 3.0 m of steel",
+    ]
+
+    desk = plant.checker.open_tab("/jobs/{plant.job}/check")
+    expect desk.texts(css(".totals div")) == totals
+    expect desk.texts(css(".batch h3")) == ["10 × B1 into New 1"]
+
+    plant.issue()
+    tab = plant.worker.open_tab("/jobs/{plant.job}")
+    expect tab.texts(css(".totals div")) == totals
+    expect tab.texts(css(".steps li")) == [
+      "Lay it with its holes at 50, 11950 mm from the left end.",
+      "Cut 200 mm off the right end.",
+      "Drill at 120, 11680, 11750 mm from the left end.",
+      "Check that it's 11800 mm long, and mark it B2.",
+    ]
+
+    tab.click("Download")
+    expect tab.downloads()[0].text().lines() == [
+      "Mark,Profile,Length,Holes,Needed,On hand,Keep,To rework,Scrap,From rework,Make new",
+      `B1,IPE200,12000,"50, 11950",0,10,0,10,0,0,0`,
+      `B2,IPE200,11800,"50, 120, 11680, 11750",10,0,0,0,0,10,0`,
+      "B3,IPE200,300,50,10,0,0,0,0,0,10",
+    ]
+  })
+}
+
 test "a piece that's turned and cut at both ends is drawn as it lies" {
   play(() => {
     plant = new_plant()
