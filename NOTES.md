@@ -34,6 +34,8 @@ The work to do:
   or made new. None is counted twice.
 - A piece that's still needed as it is stays as it is.
 - No other plan that gets one piece from each would scrap fewer, or make fewer new.
+- No other plan that keeps the needed pieces, and gets at most one piece from each, calls for less
+  new steel. That's the total length, in mm, of the pieces to make new.
 
 The shop's counts:
 - A count is what the shop's log adds up to, and is never below zero.
@@ -60,8 +62,11 @@ The shop's counts:
 - If a mark's count or the job's revision has changed since a worker saw it, their record is refused
   once, so that they can look before they send it again.
 - An entry can be undone by any shop worker, while the pieces that it added are still on hand.
-- A piece is reworked into one piece at most, and its offcuts aren't tracked. Of the plans that save
-  the most pieces, the app picks one with the fewest cuts and holes.
+- A piece is reworked into one piece at most, and its offcuts aren't tracked.
+- Of the plans that keep the needed pieces, the app picks by the most pieces saved, then the least
+  new steel, and then the fewest cuts and holes in rework. One millimeter of new steel outweighs any
+  number of cuts and holes, and a tie that remains may go either way. The checker's preview, the
+  shop's screen and its download all follow this order.
 - A drafter can ask for a check, and a further change takes that back. A checker can issue a list
   without being asked, and is warned. Sending one back takes a reason.
 - Pasted rows replace the parts that have their names and add the rest. They never remove a part, and

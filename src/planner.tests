@@ -1,5 +1,5 @@
 import ../share/rework { Sketch }
-import ../share/shape { Shape, bar }
+import ../share/shape { Shape, bar, max_holes, max_length }
 
 fn tally(mark: Int, shape: Shape, needed: Size = 0, on_hand: Size = 0) -> Tally {
   Tally { design: Design { mark: Mark(mark), shape }, needed, on_hand }
@@ -111,38 +111,77 @@ test "steel isn't saved by leaving an unwanted hole" {
 
 type Few = Int where 0 <= it <= 2
 
-// Tries every use for every piece, even one that could have been kept. Returns the fewest pieces
-// that have to be scrapped, and the fewest cuts and holes with which that can be done.
-fn best_by_trying(pieces: [Shape], wanted: [Shape]) -> (Int, Int) {
-  piece = pieces.first() else return (0, 0)
-  without = best_by_trying(pieces[1..], wanted)
-  var best = (without.0 + 1, without.1)
+// Outcomes compare field by field, in the order in which plans are chosen.
+data Outcome { scrapped: Int, steel: Int, operations: Int }
+
+Outcome is Ordered
+
+// Tries every use for every piece, and returns what each plan comes to.
+fn all_outcomes(pieces: [Shape], wanted: [Shape]) -> List<Outcome> {
+  piece = pieces.first()
+    else return [Outcome { scrapped: 0, steel: wanted.sum(it => Int(it.length)), operations: 0 }]
+  var outcomes = Set<Outcome>()
+  for rest in all_outcomes(pieces[1..], wanted) {
+    outcomes.add(Outcome { ..rest, scrapped: rest.scrapped + 1 })
+  }
+
   for i, shape in wanted {
     if wanted[..i].has(shape) { continue }
     steps = rework.find(piece, shape) else continue
-    (scrapped, operations) = best_by_trying(pieces[1..], wanted[..i] + wanted[i + 1..])
-    best = min(best, (scrapped, operations + steps.operations()))
+    for rest in all_outcomes(pieces[1..], wanted[..i] + wanted[i + 1..]) {
+      outcomes.add(Outcome { ..rest, operations: rest.operations + steps.operations() })
+    }
   }
 
-  best
+  outcomes.into_list()
 }
 
 fn each_piece(tallies: [Tally], count: fn(Tally) -> Size) -> List<Shape> {
   tallies.flat_map(it => List.filled(count(it), it.design.shape))
 }
 
-test "no other plan scraps fewer pieces, or reworks as many spares with less work" (
+fn expect_best_plan(tallies: [Tally]) {
+  planned = plan(tallies)
+  chosen = Outcome {
+    scrapped: planned.lines.sum(line => line.scrap),
+    steel: new_steel(planned),
+    operations: planned.batches.sum(batch => batch.count * batch.steps.operations()),
+  }
+
+  // Not even a plan that scraps more pieces calls for less new steel.
+  keeping =
+    all_outcomes(each_piece(tallies, it => it.spare()), each_piece(tallies, it => it.missing()))
+  expect keeping.map(it => it.steel).min() == chosen.steel
+  expect keeping.min() == chosen
+
+  // Not even a plan that reworks needed pieces scraps fewer.
+  others = all_outcomes(each_piece(tallies, it => it.on_hand), each_piece(tallies, it => it.needed))
+  expect others.map(it => it.scrapped).min() == chosen.scrapped
+}
+
+test "a plan has the least scrap, then the least new steel, and then the least work" (
   marks: [(Sketch, Few, Few); 5],
 ) {
-  tallies = List.filled_by(5, i => tally(i + 1, marks[i].0.shape(), marks[i].1, marks[i].2))
-  planned = plan(tallies)
-  scrapped = planned.lines.sum(line => line.scrap)
-  operations = planned.batches.sum(batch => batch.count * batch.steps.operations())
+  expect_best_plan(List.filled_by(5, i => tally(i + 1, marks[i].0.shape(), marks[i].1, marks[i].2)))
+}
 
-  expect scrapped
-    == best_by_trying(each_piece(tallies, it => it.on_hand), each_piece(tallies, it => it.needed)).0
-  expect (scrapped, operations) == best_by_trying(
-    each_piece(tallies, it => it.spare()),
-    each_piece(tallies, it => it.missing()),
-  )
+type RailLength = Int where max_holes < it <= max_length - 2
+type HoleCount = Int where 0 <= it <= max_holes
+
+test "that order holds where bars differ by a millimeter or two, and by up to 100 holes" (
+  shortest: RailLength,
+  made: [(Few, Few); 2],
+  wanted: [(Few, HoleCount, Few); 3],
+) {
+  var tallies = List<Tally>()
+  for (extra, on_hand) in made {
+    tallies.push(tally(tallies.size + 1, bar(shortest + extra), on_hand: on_hand))
+  }
+
+  for (extra, hole_count, needed) in wanted {
+    holes = List.filled_by(hole_count, i => i + 1)
+    tallies.push(tally(tallies.size + 1, bar(shortest + extra, holes), needed: needed))
+  }
+
+  expect_best_plan(tallies)
 }

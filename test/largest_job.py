@@ -10,6 +10,7 @@ import uuid
 PORT = int(os.environ["PORT"])
 ADMIN = {"email": "admin@example.com", "password": "a-long-password"}
 MAX_PARTS = 1000
+MAX_QUANTITY = 9999
 headers = {"content-type": "application/json", "origin": f"http://127.0.0.1:{PORT}"}
 
 
@@ -35,31 +36,54 @@ def sign_in():
     raise TimeoutError("the server didn't start")
 
 
-def row(number, length, holes):
-    return f"Part {number},IPE200,{length},{' '.join(map(str, holes))},1"
+def row(number, length, holes, quantity):
+    return f"Part {number},IPE200,{length},{' '.join(map(str, holes))},{quantity}"
 
 
-def issue(job, bars):
-    rows = [row(number, *bar) for number, bar in enumerate(bars)]
+def issue(job, bars, quantity):
+    rows = [row(number, *bar, quantity) for number, bar in enumerate(bars)]
     listed = [marked["part"] for marked in call("parts/list", job_id=job)]
     call("parts/paste", job_id=job, text="\n".join(rows), seen=listed)
     call("checking/issue", seen=call("checking/proposal", job_id=job)["version"], note="")
 
 
-def check_revision(name, bar, shortest, shortened_by):
-    lengths = range(shortest, shortest + 2 * MAX_PARTS, 2)
+def plan_revision(name, made, wanted, quantity):
     job = call("jobs/add", name=name)
-    issue(job, [bar(length) for length in lengths])
+    issue(job, made, quantity)
     for marked in call("parts/list", job_id=job):
         pile = {"job_id": job, "mark": marked["mark"], "revision": 1, "on_hand": 0}
-        call("shop/record", seen=pile, operation="made", count=1)
-    issue(job, [bar(length - shortened_by) for length in lengths])
+        call("shop/record", seen=pile, operation="made", count=quantity)
+    issue(job, wanted, quantity)
 
     started = time.monotonic()
     plan = call("shop/worklist", job_id=job)["plan"]
     print(f"{name}: planned in {time.monotonic() - started:.2f} s")
+    return plan
+
+
+def check_revision(name, bar, shortest, shortened_by):
+    lengths = range(shortest, shortest + 2 * MAX_PARTS, 2)
+    wanted = [bar(length - shortened_by) for length in lengths]
+    plan = plan_revision(name, [bar(length) for length in lengths], wanted, quantity=1)
     assert sum(batch["count"] for batch in plan["batches"]) == MAX_PARTS
     assert sum(line["scrap"] + line["make"] for line in plan["lines"]) == 0
+
+
+def check_a_millimeter_outweighs_any_work():
+    """Each made bar i can become wanted bar i by 3 cuts and holes, or bar i + 1 by 99, and no other.
+
+    There's one wanted bar too many. The first is the shortest, by 1 mm from the last, and making it
+    new takes every made bar the hard way.
+    """
+    near_end = list(range(100, 196))
+    lengths = [48_998] + [49_000] * (MAX_PARTS - 2) + [48_999]
+    made = [(50_000, near_end + [2000, 4000 + i]) for i in range(MAX_PARTS - 1)]
+    wanted = [(length, near_end + [1000, 2000, 2999 + i, 4000 + i]) for i, length in enumerate(lengths)]
+    plan = plan_revision("Chain of swaps", made, wanted, MAX_QUANTITY)
+
+    steel = sum(line["make"] * line["design"]["shape"]["length"] for line in plan["lines"])
+    assert steel == lengths[0] * MAX_QUANTITY, steel
+    assert [len(batch["steps"]["drill"]) for batch in plan["batches"]] == [98] * len(made)
 
 
 def bolted(length):
@@ -74,6 +98,7 @@ def main():
     sign_in()
     check_revision("Bolted beams", bolted, shortest=4000, shortened_by=201)
     check_revision("Perforated rails", perforated, shortest=12_000, shortened_by=1)
+    check_a_millimeter_outweighs_any_work()
 
 
 settings = {**os.environ, "ADMIN_EMAIL": ADMIN["email"], "ADMIN_PASSWORD": ADMIN["password"]}
