@@ -64,27 +64,29 @@ fn possible_pairings(spares: [Tally], gaps: [Tally]) -> List<Pairing> {
 data Edge { ends: (Int, Int), capacity: Int, cost: Int = 0 }
 
 // Returns the pairings to use, each with its number of pieces. Taking the easiest rework first
-// could use up the only piece that fits another gap. So pieces flow from spares to gaps, and the
-// largest flow saves the most of them, at the least cost in cuts and holes.
+// could use up the only piece that fits another gap. So each gap's need flows to the spares that
+// could meet it. The largest flow saves the most pieces, and the cheapest of those calls for the
+// least new steel, and then the fewest cuts and holes.
 fn best_pairings(spares: [Tally], gaps: [Tally]) -> List<(Pairing, Int)> {
   pairings = possible_pairings(spares, gaps)
   most = gaps.sum(tally => tally.missing())
 
-  // The nodes are the spares, the gaps, and then these two.
+  // The nodes are the spares, the gaps, and then these two. The flow starts at the gaps, since it's
+  // found sooner when the largest costs come first.
   source = spares.size + gaps.size
   sink = source + 1
   var edges = pairings.map(it => Edge {
-    ends: (it.spare, spares.size + it.gap),
+    ends: (spares.size + it.gap, it.spare),
     capacity: most,
     cost: it.operations,
   })
 
-  for i, tally in spares {
-    edges.push(Edge { ends: (source, i), capacity: min(tally.spare(), most) })
+  for i, cost in filling_costs(gaps, pairings) {
+    edges.push(Edge { ends: (source, spares.size + i), capacity: gaps[i].missing(), cost })
   }
 
-  for i, tally in gaps {
-    edges.push(Edge { ends: (spares.size + i, sink), capacity: tally.missing() })
+  for i, tally in spares {
+    edges.push(Edge { ends: (i, sink), capacity: min(tally.spare(), most) })
   }
 
   network = graph.Network.from_edges(sink + 1, edges.map(edge => edge.ends))
@@ -92,4 +94,17 @@ fn best_pairings(spares: [Tally], gaps: [Tally]) -> List<(Pairing, Int)> {
   (capacities, costs) = (edges.map(it => u32(it.capacity)), edges.map(it => u32(it.cost)))
   flows = network.min_cost_flow(source, sink, capacities, costs, most).edge_flows
   List.filled_by(pairings.size, i => (pairings[i], Int(flows[i]))).filter(((_, count)) => count > 0)
+}
+
+// Gives each gap a cost, so that filling a longer one is cheaper, whatever work that takes.
+//
+// A plan that wastes steel can always be improved by filling a longer gap in place of one shorter
+// one. So only the order of the lengths matters, and costs go by rank, since in millimeters they
+// could overflow the flow's u32. Such a swap may pass pieces along a chain of other gaps, but it
+// gives each gap one different piece at most, so it adds less work than a rank costs.
+fn filling_costs(gaps: [Tally], pairings: [Pairing]) -> List<Int> {
+  most_operations = pairings.max_by(it => it.operations)?.operations else 0
+  rank_cost = gaps.size * most_operations + 1
+  lengths = gaps.map(it => it.design.shape.length)
+  lengths.map(length => lengths.count(other => other > length) * rank_cost)
 }

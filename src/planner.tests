@@ -1,5 +1,6 @@
 import ../share/rework { Sketch }
 import ../share/shape { Shape, bar, max_holes, max_length }
+import ./state { max_parts }
 
 fn tally(mark: Int, shape: Shape, needed: Size = 0, on_hand: Size = 0) -> Tally {
   Tally { design: Design { mark: Mark(mark), shape }, needed, on_hand }
@@ -105,6 +106,14 @@ test "steel isn't saved by leaving an unwanted hole" {
   ])
 
   expect moves(planned) == ["1 B1 to B3"] and new_steel(planned) == 5000
+}
+
+test "costs don't overflow with the most parts and holes, and the widest range of lengths" {
+  holes = List.filled_by(max_holes, i => i + 1)
+  wanted =
+    List.filled_by(max_parts, i => tally(i + 2, bar(max_length - 49 * i, holes), needed: 9999))
+  planned = plan(wanted + [tally(1, bar(max_length), on_hand: 10_000)])
+  expect moves(planned) == ["9999 B1 to B2", "1 B1 to B3"]
 }
 
 // ## Against a plain version
