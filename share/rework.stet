@@ -11,7 +11,11 @@ pub data Rework { is_turned: Bool, cut_left: Size, cut_right: Size, drill: List<
 
 pub fn Rework.cuts(self) -> Int { [@cut_left, @cut_right].count(cut => cut > 0) }
 
-pub fn Rework.operations(self) -> Int { @cuts() + @drill.size }
+pub fn Rework.operations(self) -> Int {
+  claim result == cuts_and_holes(self)
+
+  @cuts() + @drill.size
+}
 
 // The piece as it lies on the bench, before anything is cut.
 pub fn Rework.laid(self, piece: Shape) -> Shape {
@@ -24,6 +28,8 @@ pub fn find(piece: Shape, wanted: Shape) -> Rework? {
   claim if result is none {
     every rework: Rework { not gives(piece, rework, wanted) }
   }
+
+  claim if result is some(found) { no_way_takes_less(piece, found, wanted) }
 
   // No part of an old hole is left in the steel, unless a hole is wanted just there.
   claim if result is some(found) {
@@ -52,6 +58,14 @@ fn find_one_way_round(piece: Shape, wanted: Shape, is_turned: Bool) -> Rework? {
     }
   }
 
+  claim if result is some(found) {
+    every other: Rework {
+      if other.is_turned == is_turned and gives(piece, other, wanted) {
+        cuts_and_holes(found) <= cuts_and_holes(other)
+      }
+    }
+  }
+
   holes = piece.holes.map(hole => if is_turned { piece.length - hole } else { hole })
   prove every rework: Rework {
     if rework.is_turned == is_turned and gives(piece, rework, wanted) {
@@ -62,10 +76,26 @@ fn find_one_way_round(piece: Shape, wanted: Shape, is_turned: Bool) -> Rework? {
   spare = piece.length - wanted.length
   cuts = cuts_that_fit(holes, wanted, spare)
   best = try cuts.min_by(cut => steps_for(holes, wanted, is_turned, cut, spare).operations())
+  prove every cut in cuts {
+    work_at(holes, wanted, best, spare) <= work_at(holes, wanted, cut, spare)
+  }
+
+  prove every other: Rework {
+    if other.is_turned == is_turned and gives(piece, other, wanted) {
+      work_at(holes, wanted, best, spare) <= cuts_and_holes(other)
+    }
+  } by {
+    each_missing_hole_is_drilled(holes, wanted, other.cut_left, other.drill)
+    prove work_at(holes, wanted, other.cut_left, spare) <= cuts_and_holes(other)
+    prove work_at(holes, wanted, best, spare) <= work_at(holes, wanted, other.cut_left, spare)
+  }
+
   steps_for(holes, wanted, is_turned, best, spare)
 }
 
 fn steps_for(holes: [Int], wanted: Shape, is_turned: Bool, cut_left: Int, spare: Int) -> Rework {
+  claim cuts_and_holes(result) == work_at(holes, wanted, cut_left, spare)
+
   drill = wanted.holes.filter(hole => not holes.has(hole + cut_left))
   Rework { is_turned, cut_left, cut_right: spare - cut_left, drill }
 }
@@ -78,12 +108,26 @@ fn cuts_that_fit(holes: [Int], wanted: Shape, spare: Int) -> List<Int> {
     every cut in 0..=spare { not fits(holes, cut, wanted) }
   }
 
+  // A cut is left out only if it takes the most work that any could.
+  claim every cut in 0..=spare {
+    if fits(holes, cut, wanted) and saves_work(holes, wanted, cut, spare) { result.has(cut) }
+  }
+
   // A hole that no cut can remove has to line up with a wanted one, which leaves few cuts to try.
   if holes.first_where(hole => spare - clearance < hole < wanted.length + clearance) is some(kept) {
-    return those_that_fit(wanted.holes.map(hole => kept - hole), holes, wanted, spare)
+    lining_up = wanted.holes.map(hole => kept - hole)
+    prove every cut in 0..=spare {
+      if fits(holes, cut, wanted) { lining_up.has(cut) }
+    }
+
+    return those_that_fit(lining_up, holes, wanted, spare)
   }
 
   tried = cuts_to_try(holes, wanted, spare)
+  prove every cut in 0..=spare {
+    if saves_work(holes, wanted, cut, spare) { tried.has(cut) }
+  }
+
   fitting = those_that_fit(tried, holes, wanted, spare)
   if fitting.is_empty() {
     prove every cut in 0..=spare { not fits(holes, cut, wanted) } by {
@@ -95,6 +139,11 @@ fn cuts_that_fit(holes: [Int], wanted: Shape, spare: Int) -> List<Int> {
 }
 
 fn those_that_fit(cuts: [Int], holes: [Int], wanted: Shape, spare: Int) -> List<Int> {
+  claim every cut in result { 0 <= cut <= spare and fits(holes, cut, wanted) }
+  claim every cut in cuts {
+    if 0 <= cut <= spare and fits(holes, cut, wanted) { result.has(cut) }
+  }
+
   cuts.filter(cut => 0 <= cut <= spare and leaves_only_wanted_holes(holes, cut, wanted))
 }
 
@@ -102,6 +151,7 @@ fn those_that_fit(cuts: [Int], holes: [Int], wanted: Shape, spare: Int) -> List<
 // hole.
 fn cuts_to_try(holes: [Int], wanted: Shape, spare: Int) -> List<Int> {
   claim has_every_stop(result, holes, wanted)
+  claim result.has(spare)
 
   at_ends: List<Int> = [0, spare]
   reusing_a_hole = holes.flat_map(hole => wanted.holes.map(wanted_hole => hole - wanted_hole))
@@ -132,6 +182,16 @@ pub spec fn gives(piece: Shape, rework: Rework, wanted: Shape) -> Bool {
       rework.drill.has(hole)
         != (any old_hole in piece.holes { lands_at(piece, rework, old_hole) == hole })
     })
+}
+
+pub spec fn no_way_takes_less(piece: Shape, rework: Rework, wanted: Shape) -> Bool {
+  every other: Rework {
+    if gives(piece, other, wanted) { cuts_and_holes(rework) <= cuts_and_holes(other) }
+  }
+}
+
+pub spec fn cuts_and_holes(rework: Rework) -> Int {
+  Int(rework.cut_left > 0) + Int(rework.cut_right > 0) + rework.drill.size
 }
 
 // Where an old hole ends up, measured from the finished bar's left end.
@@ -166,4 +226,33 @@ proof fn untried_cut_fails_too(holes: [Int], wanted: Shape, tried: [Int], cut: I
   claim not fits(holes, cut, wanted)
 
   if cut > 0 { untried_cut_fails_too(holes, wanted, tried, cut - 1) }
+}
+
+// ## Why no way takes less work
+
+// The cuts and holes that it takes if `cut` comes off the left end.
+spec fn work_at(holes: [Int], wanted: Shape, cut: Int, spare: Int) -> Int {
+  Int(cut > 0) + Int(cut < spare) + missing_holes(holes, wanted, cut).size
+}
+
+spec fn missing_holes(holes: [Int], wanted: Shape, cut: Int) -> [Int] {
+  wanted.holes.filter(hole => not holes.has(hole + cut))
+}
+
+// Whether this cut leaves an end as it is, or reuses a hole.
+spec fn saves_work(holes: [Int], wanted: Shape, cut: Int, spare: Int) -> Bool {
+  cut == 0 or cut == spare or any hole in wanted.holes { holes.has(hole + cut) }
+}
+
+// No two wanted holes are at the same position, so each takes a drilling of its own.
+proof fn each_missing_hole_is_drilled(holes: [Int], wanted: Shape, cut: Int, drill: [Int]) {
+  require every hole in wanted.holes { holes.has(hole + cut) or drill.has(hole) }
+
+  claim missing_holes(holes, wanted, cut).size <= drill.size
+
+  prove every j in 0..wanted.holes.size {
+    every i in 0..j { wanted.holes[i] < wanted.holes[j] }
+  }
+
+  pigeonhole(missing_holes(holes, wanted, cut), hole => hole, drill)
 }

@@ -14,6 +14,7 @@ fn Tally.missing(self) -> Size { max(0, @needed - @on_hand) }
 pub fn plan(tallies: [Tally]) -> Plan {
   claim every batch in result.batches {
     rework.gives(batch.from.shape, batch.steps, batch.to.shape)
+      and rework.no_way_takes_less(batch.from.shape, batch.steps, batch.to.shape)
   }
 
   // A piece that's needed as it is never gets reworked or scrapped.
