@@ -6,6 +6,17 @@ pub type Operation = made | reworked(into: Mark) | scrapped
 
 pub data Work { mark: Mark, operation: Operation, count: Quantity }
 
+// How many more pieces of a mark there are once this work is done. Claims about counts go by this,
+// so it mustn't call the two functions below.
+pub spec fn Work.gain(self, mark: Mark) -> Int {
+  pieces = if mark == @mark { Int(@count) } else { 0 }
+  match @operation {
+    :made => pieces
+    :scrapped => -pieces
+    :reworked(into) => (if mark == into { Int(@count) } else { 0 }) - pieces
+  }
+}
+
 // The mark that has more pieces afterward.
 pub fn Work.adds_to(self) -> Mark? {
   match @operation {

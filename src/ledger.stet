@@ -12,6 +12,16 @@ pub fn Entry.takes_from(self) -> Mark? {
   if @undoes is none { @work.takes_from() } else { @work.adds_to() }
 }
 
+pub spec fn Entry.gain(self, mark: Mark) -> Int {
+  if @undoes is none { @work.gain(mark) } else { -@work.gain(mark) }
+}
+
+// The store adds up the log by `adds_to` and `takes_from`, so this says what that comes to.
+pub proof fn an_entry_moves_the_right_counts(entry: Entry, mark: Mark) {
+  claim entry.gain(mark)
+    == (Int(entry.adds_to() == mark) - Int(entry.takes_from() == mark)) * entry.work.count
+}
+
 pub data EntryIndexes { undoes: store.Index<Text> }
 
 // The index is unique, so nothing can be undone twice.
@@ -30,8 +40,20 @@ pub fn State.on_hand(self, job_id: Str, mark: Mark) -> Size {
   @stock.get((job_id, mark))?.on_hand() else 0
 }
 
+// Whether each of one job's counts has moved by its `gain`, and no other job's has moved.
+pub spec fn counts_moved(before: State, after: State, job_id: Str, gain: fn(Mark) -> Int) -> Bool {
+  every id: Text {
+    every mark: Mark {
+      after.on_hand(id, mark) - before.on_hand(id, mark)
+        == if id == job_id { gain(mark) } else { 0 }
+    }
+  }
+}
+
 // The caller has to see first that there are enough pieces to take.
 pub fn State.add_entry(edit self, id: Str, entry: Entry) {
+  claim counts_moved(old self, self, entry.job_id, mark => entry.gain(mark))
+
   (job_id, count) = (entry.job_id, entry.work.count)
   if entry.takes_from() is some(mark) {
     stock = @stock.get((job_id, mark)) else Stock {}
@@ -44,6 +66,17 @@ pub fn State.add_entry(edit self, id: Str, entry: Entry) {
   }
 
   @log.insert((job_id, id), entry)
+}
+
+// An undo has to repeat the work of one of its job's entries, or it would put back other pieces.
+fn undos_match(before: State, after: State) -> Bool {
+  after.log.all_changes(before.log, (_, _, row) => {
+    entry = row else return true
+    id = entry.undoes else return true
+    after.log.get((entry.job_id, id)) is some(mistake)
+      and mistake.undoes is none
+      and mistake.work == entry.work
+  })
 }
 
 fn counts_follow_log(before: State, after: State) -> Bool {

@@ -9,7 +9,7 @@ import ../share/work { Operation, Work }
 import ./access
 import ./account
 import ./planner
-import ./state { Entry, State }
+import ./state { Entry, State, counts_moved }
 import ./tallies
 
 // `revision` is 0 if the job hasn't been issued.
@@ -37,6 +37,17 @@ export mutation record(
   operation: Operation,
   count: Quantity,
 ) {
+  spec done = Work { mark: seen.value.mark, operation, count }
+  claim if succeeds {
+    counts_moved(old db, db, seen.value.job_id, it => done.gain(it))
+  }
+
+  // Nothing is recorded from a screen that has missed a change to the count, or a revision.
+  claim if succeeds {
+    seen.value.on_hand == (old db).on_hand(seen.value.job_id, seen.value.mark)
+      and seen.value.revision == (old db).revision_count(seen.value.job_id)
+  }
+
   Pile { job_id, mark, .. } = seen.value
   _ = access.job(db, user, job_id, :record)
   check_is_on_job(db, job_id, mark)
@@ -48,6 +59,11 @@ export mutation record(
 }
 
 export mutation undo(user: User, edit db: State, edit tx: Tx, job_id: Text, entry_id: Text) {
+  claim if succeeds {
+    (old db).log.row((job_id, entry_id)) is some(undone)
+      and counts_moved(old db, db, job_id, mark => -undone.gain(mark))
+  }
+
   _ = access.job(db, user, job_id, :record)
   mistake = db.log.get((job_id, entry_id)) else fail calls.not_found("There's no such entry.")
   if mistake.undoes is not none {
@@ -55,7 +71,13 @@ export mutation undo(user: User, edit db: State, edit tx: Tx, job_id: Text, entr
   }
 
   if is_undone(db, entry_id) { fail calls.invalid("That has already been undone.") }
-  enter(edit db, tx.new_id(), Entry { ..mistake, undoes: entry_id, worker_id: user.id, at: tx.now })
+  enter(edit db, tx.new_id(), Entry {
+    job_id,
+    work: mistake.work,
+    undoes: entry_id,
+    worker_id: user.id,
+    at: tx.now,
+  })
 }
 
 fn enter(edit db: State, id: Str, entry: Entry) {

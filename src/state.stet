@@ -169,7 +169,7 @@ pub State is saved_state.Stored {
 
   // These are true of all the rows. They're tested at every change, and when a new build starts.
   fn invariants(before: State, after: State, edit checks: saved_state.Checks) {
-    State { marks, revisions, .. } = after
+    State { marks, revisions, log, .. } = after
 
     marks_fit = revisions.all_changes(before.revisions, (_, _, revision) => {
       issued = revision else return true
@@ -181,5 +181,17 @@ pub State is saved_state.Stored {
     kept_counts =
       checks.keeps_rule("a count is what the log adds up to", counts_follow_log(before, after))
     proved require kept_counts
+
+    in_own_log = log.all_changes(before.log, ((job_id, _), _, row) => {
+      entry = row else return true
+      entry.job_id == job_id
+    })
+
+    kept_own_log = checks.keeps_rule("an entry is in its own job's log", in_own_log)
+    proved require kept_own_log
+
+    kept_undos =
+      checks.keeps_rule("an undo reverses work that its job recorded", undos_match(before, after))
+    proved require kept_undos
   }
 }

@@ -109,3 +109,28 @@ test "a count is what the log adds up to" {
   expect who_may(db => db.stock.put(("barn", Mark(1)), wrong)) == []
   expect who_may(db => db.log.put(("barn", "2"), joists_made(1))) == []
 }
+
+test "an entry is in its own job's log" {
+  expect who_may(db => {
+    db.log.put(("shed", "2"), joists_made(1))
+    db.stock.put(("barn", Mark(1)), Stock { added: 4 })
+  }) == []
+}
+
+fn undoing(id: Str, count: Quantity) -> Entry { Entry { ..joists_made(count), undoes: id } }
+
+test "an undo reverses work that its job recorded" {
+  expect who_may(db => db.add_entry("2", undoing("1", 3))) == [:shop, :admin]
+  expect who_may(db => db.add_entry("2", undoing("1", 2))) == []
+  expect who_may(db => db.add_entry("2", undoing("no such entry", 3))) == []
+  expect who_may(db => {
+    db.add_entry("2", joists_made(3))
+    db.add_entry("3", undoing("1", 3))
+    db.add_entry("4", undoing("3", 3))
+  }) == []
+
+  expect who_may(db => {
+    db.add_entry("2", Entry { ..joists_made(3), job_id: "shed" })
+    db.add_entry("3", Entry { ..undoing("1", 3), job_id: "shed" })
+  }) == []
+}
