@@ -21,3 +21,9 @@ pub data Design { mark: Mark, shape: Shape }
 pub data MarkedPart { part: Part, mark: Mark }
 
 pub fn MarkedPart.design(self) -> Design { Design { mark: @mark, shape: @part.shape.standard() } }
+
+pub spec fn only_matching_parts_share_a_mark(parts: [MarkedPart]) -> Bool {
+  every a in parts {
+    every b in parts { (a.mark == b.mark) == a.part.shape.matches(b.part.shape) }
+  }
+}

@@ -29,7 +29,10 @@ pub fn Shape.turned(self) -> Shape {
 
 // The bar as its mark shows it, which is the way round that has its holes nearer the left end.
 pub fn Shape.standard(self) -> Shape {
+  claim result.matches(self) and result.is_standard()
+
   turned = @turned()
+  prove mirrored_holes(self) == turned.holes and mirrored_holes(turned) == @holes
   if turned.holes < @holes { turned } else { self }
 }
 
@@ -41,7 +44,38 @@ pub spec fn is_mirror_image(a: Shape, b: Shape) -> Bool {
     and (every i in 0..a.holes.size { b.holes[i] + a.holes[a.holes.size - 1 - i] == a.length })
 }
 
+// Whether two bars are identical, or would be if one were turned end for end.
+pub spec fn Shape.matches(self, other: Shape) -> Bool {
+  opaque
+  self == other or is_mirror_image(self, other)
+}
+
+pub spec fn Shape.is_standard(self) -> Bool { @holes == standard_holes(self) }
+
 // A mark goes by the standard shape, so this says which parts share one.
 pub proof fn only_matching_bars_share_a_standard_shape(a: Shape, b: Shape) {
-  claim (a.standard() == b.standard()) == (a == b or is_mirror_image(a, b))
+  claim (a.standard() == b.standard()) == a.matches(b)
+}
+
+// ## Why two bars that match a third match each other
+
+spec fn mirrored_holes(shape: Shape) -> [Int] {
+  shape.holes.reversed().map(hole => shape.length - hole)
+}
+
+spec fn standard_holes(shape: Shape) -> [Int] {
+  opaque
+  if mirrored_holes(shape) < shape.holes { mirrored_holes(shape) } else { shape.holes }
+}
+
+pub proof fn matching_bars_have_the_same_standard_holes(a: Shape, b: Shape) {
+  about a.matches(b)
+  claim a.matches(b)
+    == (a.profile == b.profile and a.length == b.length and standard_holes(a) == standard_holes(b))
+
+  if a.profile == b.profile and a.length == b.length {
+    prove is_mirror_image(a, b) == (mirrored_holes(a) == b.holes)
+    prove is_mirror_image(a, b) == (mirrored_holes(b) == a.holes)
+    prove (mirrored_holes(a) == mirrored_holes(b)) == (a.holes == b.holes)
+  }
 }

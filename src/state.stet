@@ -1,6 +1,7 @@
 // What the server saves, and the rules that it follows. Rows are held in memory, and each change is
 // synced to a log on disk before the reply is sent.
 part ledger
+part shape_keys
 
 import unicode
 import server/members
@@ -55,10 +56,6 @@ pub MarkIndexes is store.Indexes<Mark, IssuedMark> {
   }
 }
 
-pub fn shape_key(shape: Shape) -> Text {
-  "{shape.profile} {shape.length} {list_positions(shape.standard().holes)}"
-}
-
 pub type State {
   // By user id. Show these to others, and not email addresses.
   pub names: store.Table<Text, UserName> = store.Table(),
@@ -80,6 +77,13 @@ pub State is store.Tables
 
 pub fn State.shape_of(self, mark: Mark) -> Shape {
   @marks.get(mark)?.shape else panic("an issued mark is never removed")
+}
+
+// No issued mark could be taken for a placeholder, and each shows its bar the standard way round.
+pub spec fn State.has_valid_marks(self) -> Bool {
+  every mark: Mark {
+    if @marks.row(mark) is some(issued) { mark.is_issued() and issued.shape.is_standard() }
+  }
 }
 
 pub fn State.revision_count(self, job_id: Str) -> Int { @revisions.count_under(job_id) }
