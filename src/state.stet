@@ -2,13 +2,14 @@
 // synced to a log on disk before the reply is sent.
 part ledger
 part shape_keys
+part valid_marks
 
 import unicode
 import server/members
 import server/private_rows { Private }
 import server/saved_state
 import server/store
-import ../share/mark { Mark, MarkedPart }
+import ../share/mark { Mark, MarkedPart, only_matching_parts_share_a_mark }
 import ../share/part { Part, list_positions }
 import ../share/shape { Shape }
 import ../share/work { Work }
@@ -77,13 +78,6 @@ pub State is store.Tables
 
 pub fn State.shape_of(self, mark: Mark) -> Shape {
   @marks.get(mark)?.shape else panic("an issued mark is never removed")
-}
-
-// No issued mark could be taken for a placeholder, and each shows its bar the standard way round.
-pub spec fn State.has_valid_marks(self) -> Bool {
-  every mark: Mark {
-    if @marks.row(mark) is some(issued) { mark.is_issued() and issued.shape.is_standard() }
-  }
 }
 
 pub fn State.revision_count(self, job_id: Str) -> Int { @revisions.count_under(job_id) }
@@ -169,11 +163,20 @@ pub State is saved_state.Stored {
     kept_workers =
       tx.keeps_rule("only a shop worker records work, and in their own name", by_worker)
     proved require kept_workers
+
+    // The marks' index and `invariants` guard this, and refuse to start on rows that break it.
+    if not tx.skips_proof {
+      proved require if before.has_valid_marks() { after.has_valid_marks() }
+    }
   }
 
   // These are true of all the rows. They're tested at every change, and when a new build starts.
   fn invariants(before: State, after: State, edit checks: saved_state.Checks) {
     State { marks, revisions, log, .. } = after
+
+    from_b1 = marks.all_changes(before.marks, (mark, _, _) => mark.is_issued())
+    kept_from_b1 = checks.keeps_rule("no issued mark is a placeholder", from_b1)
+    proved require kept_from_b1
 
     marks_fit = revisions.all_changes(before.revisions, (_, _, revision) => {
       issued = revision else return true

@@ -87,6 +87,16 @@ test "an issued part has its mark's shape" {
   expect who_may(db => db.revisions.put(("barn", 2), wrong)) == []
 }
 
+test "no issued mark is a placeholder" {
+  mark = each(Mark(0), Mark.placeholder(1))
+  expect who_may(db => db.marks.put(mark, mark_for(bar(100)))) == []
+}
+
+test "no shape has two marks, either way round" {
+  expect sample_state().marks.has_conflict(Mark(3), mark_for(bar(6000, [each(50, 5950)])))
+  expect not sample_state().marks.has_conflict(Mark(3), mark_for(bar(6000, [51])))
+}
+
 test "a log entry is never changed or removed" {
   expect who_may(db => db.log.put(("barn", "1"), Entry {
     ..joists_made(3),
