@@ -6,7 +6,6 @@ import ../share/plan { Plan }
 import ./access
 import ./account
 import ./marking
-import ./planner
 import ./state { DraftList, Revision, State, Stock }
 import ./tallies
 
@@ -33,7 +32,7 @@ export query proposal(user: User, db: State, job_id: Text) -> Proposal {
     stage: draft.stage,
     revision: db.revision_count(job_id) + 1,
     changes: changes.between(db.issued_parts(job_id), parts),
-    plan: planner.plan(tallies.for_list(db, job_id, parts)),
+    plan: tallies.plan_for(db, job_id, parts),
   }
 }
 

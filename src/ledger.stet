@@ -37,6 +37,8 @@ pub data Stock { added: Size = 0, taken: Size = 0 } where taken <= added
 pub fn Stock.on_hand(self) -> Size { @added - @taken }
 
 pub fn State.on_hand(self, job_id: Str, mark: Mark) -> Size {
+  claim result == if @stock.row((job_id, mark)) is some(row) { row.added - row.taken } else { 0 }
+
   @stock.get((job_id, mark))?.on_hand() else 0
 }
 

@@ -12,10 +12,7 @@ fn Tally.missing(self) -> Size { max(0, @needed - @on_hand) }
 
 // Takes one tally for each mark, and gives a line for each in the same order.
 pub fn plan(tallies: [Tally]) -> Plan {
-  claim every batch in result.batches {
-    rework.gives(batch.from.shape, batch.steps, batch.to.shape)
-      and rework.no_way_takes_less(batch.from.shape, batch.steps, batch.to.shape)
-  }
+  claim has_sound_batches(result)
 
   // A piece that's needed as it is never gets reworked or scrapped.
   claim result.lines.size == tallies.size
@@ -37,6 +34,23 @@ pub fn plan(tallies: [Tally]) -> Plan {
   }
 
   Plan { lines: tallies.map(tally => line_for(tally, batches)), batches }
+}
+
+// Whether each batch turns one line's shape into another's, with the least work, and the lines
+// count just those batches.
+pub spec fn has_sound_batches(planned: Plan) -> Bool {
+  Plan { lines, batches } = planned
+  (every batch in batches {
+    rework.gives(batch.from.shape, batch.steps, batch.to.shape)
+      and rework.no_way_takes_less(batch.from.shape, batch.steps, batch.to.shape)
+      and (any line in lines { line.design == batch.from })
+      and (any line in lines { line.design == batch.to })
+  })
+    and (every line in lines {
+      mark = line.design.mark
+      line.rework_out == batches.sum(it => if it.from.mark == mark { it.count } else { 0 })
+        and line.rework_in == batches.sum(it => if it.to.mark == mark { it.count } else { 0 })
+    })
 }
 
 fn line_for(tally: Tally, batches: [Batch]) -> Line {

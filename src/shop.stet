@@ -8,7 +8,6 @@ import ../share/rework
 import ../share/work { Operation, Work }
 import ./access
 import ./account
-import ./planner
 import ./state { Entry, State, counts_moved }
 import ./tallies
 
@@ -16,10 +15,16 @@ import ./tallies
 pub data Worklist { revision: Int, plan: Plan }
 
 export query worklist(user: User, db: State, job_id: Text) -> Worklist {
+  claim if succeeds {
+    issued = db.revisions.row((job_id, result.revision))?.parts else []
+    result.revision == db.revisions.count_in(:under(job_id))
+      and tallies.is_plan_for(result.plan, db, job_id, issued)
+  }
+
   _ = access.job(db, user, job_id, :see_issued)
   Worklist {
     revision: db.revision_count(job_id),
-    plan: planner.plan(tallies.for_list(db, job_id, db.issued_parts(job_id))),
+    plan: tallies.plan_for(db, job_id, db.issued_parts(job_id)),
   }
 }
 
