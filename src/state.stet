@@ -185,6 +185,13 @@ pub State is saved_state.Stored {
 
     checks.guard_rule("an issued part has its mark's shape", marks_fit)
 
+    ids_differ = revisions.all_changes(before.revisions, (_, _, revision) => {
+      issued = revision else return true
+      Set.of(issued.parts.map(it => it.part.id)).size == issued.parts.size
+    })
+
+    checks.guard_rule("no two parts of a revision have the same id", ids_differ)
+
     kept_counts =
       checks.keeps_rule("a count is what the log adds up to", counts_follow_log(before, after))
     proved require kept_counts

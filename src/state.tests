@@ -87,6 +87,13 @@ test "an issued part has its mark's shape" {
   expect who_may(db => db.revisions.put(("barn", 2), wrong)) == []
 }
 
+test "no two parts of a revision have the same id" {
+  twins =
+    joists_as(1).parts + [MarkedPart { part: Part { ..joist(), name: "Twin" }, mark: Mark(1) }]
+  expect who_may(db => db.revisions.put(("barn", 2), Revision { ..joists_as(1), parts: twins }))
+    == []
+}
+
 test "no issued mark is a placeholder" {
   mark = each(Mark(0), Mark.placeholder(1))
   expect who_may(db => db.marks.put(mark, mark_for(bar(100)))) == []
