@@ -42,6 +42,7 @@ fn may_see_job(db: State, user: User, id: Str) -> Bool {
 // This is the only way for a query or a mutation to look inside a draft.
 pub fn draft(db: State, user: User, job_id: Str, action: Action) -> DraftList {
   claim if succeeds { roles.with_rank(user.role) is :drafter | :checker | :admin }
+  claim if succeeds { db.draft(job_id) == result }
 
   permit(user, action)
   permit(user, :see_drafts)

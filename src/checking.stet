@@ -2,10 +2,12 @@
 import calls { Seen }
 import server/backend { Tx, User }
 import ../share/changes { Change }
+import ../share/mark { MarkedPart }
 import ../share/plan { Plan }
 import ./access
 import ./account
 import ./marking
+import ./roles
 import ./state { DraftList, Revision, State, Stock }
 import ./tallies
 
@@ -25,6 +27,16 @@ pub data Proposal {
 }
 
 export query proposal(user: User, db: State, job_id: Text) -> Proposal {
+  claim if succeeds {
+    db.draft(job_id) is some(shown)
+      and result.version == Version { job_id, number: shown.version }
+      and any marked: List<MarkedPart> {
+        marked.map(it => it.part) == shown.parts
+          and changes.shows_each_difference(result.changes, db.issued_parts(job_id), marked)
+          and tallies.is_plan_for(result.plan, db, job_id, marked)
+      }
+  }
+
   draft = access.draft(db, user, job_id, :see_drafts)
   parts = marking.preview(db, draft.parts)
   Proposal {
@@ -91,4 +103,29 @@ fn check_can_decide(db: State, draft: DraftList, seen: Seen<Version>) {
 
   message = "The list has changed since you saw it. Look over it again first."
   seen.check_unchanged(Version { job_id, number: draft.version }, message)
+}
+
+// Nothing calls this, but it's proved. A checker looks at a proposal in `earlier`, and issues it in
+// `db`, after anyone has done anything. Unless that's refused, the shop gets the parts that they
+// saw.
+pub fn issues_what_was_seen(
+  user: User,
+  earlier: State,
+  edit db: State,
+  edit tx: Tx,
+  job_id: Text,
+  note: Note,
+) -> ProofOnly<Bool> {
+  proved require db.follows(earlier, job_id)
+  claim if succeeds { result }
+
+  // A checker isn't refused while the draft is as they saw it, and has something to issue.
+  claim if roles.with_rank(user.role) is :checker and earlier.draft(job_id) is some(seen) {
+    if (old db).draft(job_id) == seen and has_changes(old db, job_id, seen) { succeeds }
+  }
+
+  shown = proposal(user, earlier, job_id)
+  issue(user, edit db, edit tx, Seen.of(shown.version), note)
+  (number, issued) = (db.revision_count(job_id), db.issued_parts(job_id))
+  proof_only(number == shown.revision and earlier.draft(job_id)?.parts == issued.map(it => it.part))
 }

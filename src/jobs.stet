@@ -5,7 +5,7 @@ import server/backend { Tx, User }
 import ./access
 import ./checking { Stage }
 import ./revisions { Heading }
-import ./state { DraftList, Job, State }
+import ./state { Job, State }
 import ./tallies
 
 pub type JobName = state.JobName
@@ -54,7 +54,7 @@ export mutation add(user: User, edit db: State, edit tx: Tx, name: JobName) -> T
   id = tx.new_id()
   check_name_is_free(db, id, name)
   db.jobs.insert(id, Job { name })
-  db.put_draft(id, DraftList {})
+  db.add_draft(id)
   id
 }
 

@@ -3,6 +3,7 @@
 part ledger
 part shape_keys
 part valid_marks
+part versions
 
 import unicode
 import server/members
@@ -90,6 +91,10 @@ pub fn State.issued_parts(self, job_id: Str) -> List<MarkedPart> {
 // Drafts belong to the drawing office as a whole, and access.stet says who is in that.
 pub const drawing_office = "drawing office"
 
+pub fn State.add_draft(edit self, job_id: Str) {
+  @drafts.insert(job_id, Private(drawing_office, DraftList {}))
+}
+
 pub fn State.put_draft(edit self, job_id: Str, take draft: DraftList) {
   @drafts.put(job_id, Private(drawing_office, draft))
 }
@@ -134,6 +139,12 @@ pub State is saved_state.Stored {
       tx.keeps_rule("only a drafter changes parts", same_parts or roles.may(role, :draft))
     proved require kept_parts
 
+    kept_versions = tx.keeps_rule(
+      "a draft's version goes up when its parts change",
+      versions_follow_parts(before, after, reader),
+    )
+    proved require kept_versions
+
     marks_are_fixed = marks.all_old_rows(before.marks, _ => false)
     kept_marks =
       tx.keeps_rule("a mark never changes its shape, and is never removed", marks_are_fixed)
@@ -164,9 +175,13 @@ pub State is saved_state.Stored {
       tx.keeps_rule("only a shop worker records work, and in their own name", by_worker)
     proved require kept_workers
 
-    // The marks' index and `invariants` guard this, and refuse to start on rows that break it.
     if not tx.skips_proof {
+      // The marks' index and `invariants` guard this, and refuse to start on rows that break it.
       proved require if before.has_valid_marks() { after.has_valid_marks() }
+
+      // checking.issues_what_was_seen rests on these.
+      proved require every job_id: Text { after.follows(before, job_id) }
+      proved require only_issues_drafts(before, after)
     }
   }
 

@@ -30,7 +30,7 @@ fn joists_made(count: Quantity, worker_id: Str = "ann") -> Entry {
 fn sample_state() -> State {
   var sample = State {}
   sample.jobs.insert("barn", Job { name: "Barn" })
-  sample.put_draft("barn", DraftList { parts: [joist()] })
+  sample.put_draft("barn", DraftList { parts: [joist()], version: 1 })
   sample.marks.insert(Mark(1), mark_for(bar(6000, [50])))
   sample.marks.insert(Mark(2), mark_for(bar(5800, [50])))
   sample.revisions.insert(("barn", 1), joists_as(1))
@@ -62,8 +62,14 @@ test "only a drafter adds or renames a job" {
 }
 
 test "only a drafter changes parts" {
-  expect who_may(db => db.put_draft("barn", DraftList {})) == [:drafter, :admin]
-  expect who_may(db => db.drafts.remove("barn")) == [:drafter, :admin]
+  expect who_may(db => db.put_draft("barn", DraftList { version: 2 })) == [:drafter, :admin]
+  expect who_may(db => db.add_draft("shed")) == [:drafter, :admin]
+}
+
+test "a draft's version goes up when its parts change" {
+  expect who_may(db => db.put_draft("barn", DraftList { version: 1 })) == []
+  expect who_may(db => db.put_draft("barn", DraftList { parts: [joist()], version: 0 })) == []
+  expect who_may(db => db.drafts.remove("barn")) == []
 }
 
 test "a mark never changes its shape, and is never removed, even if no list has it" {
