@@ -51,7 +51,8 @@ pub fn Sketch.shape(self) -> Shape {
 }
 
 // Tries the saw at every millimeter, with the piece each way round.
-fn fewest_operations(piece: Shape, wanted: Shape) -> Int? {
+pub fn fewest_operations(piece: Shape, wanted: Shape) -> Int? {
+  if piece.profile != wanted.profile { return none }
   var counts = List<Int>()
   for laid in [copy piece, piece.turned()] {
     for start in 0..=laid.length - wanted.length {

@@ -1,4 +1,5 @@
-import ../share/rework { Sketch }
+import random
+import ../share/rework { Sketch, fewest_operations }
 import ../share/shape { Shape, bar, max_holes, max_length }
 import ./state { max_parts }
 
@@ -136,9 +137,9 @@ fn all_outcomes(pieces: [Shape], wanted: [Shape]) -> List<Outcome> {
 
   for i, shape in wanted {
     if wanted[..i].has(shape) { continue }
-    steps = rework.find(piece, shape) else continue
+    operations = fewest_operations(piece, shape) else continue
     for rest in all_outcomes(pieces[1..], wanted[..i] + wanted[i + 1..]) {
-      outcomes.add(Outcome { ..rest, operations: rest.operations + steps.operations() })
+      outcomes.add(Outcome { ..rest, operations: rest.operations + operations })
     }
   }
 
@@ -149,6 +150,9 @@ fn each_piece(tallies: [Tally], count: fn(Tally) -> Size) -> List<Shape> {
   tallies.flat_map(it => List.filled(count(it), it.design.shape))
 }
 
+fn spare_pieces(mark: Tally) -> Size { mark.on_hand - min(mark.on_hand, mark.needed) }
+fn missing_pieces(mark: Tally) -> Size { mark.needed - min(mark.on_hand, mark.needed) }
+
 fn expect_best_plan(tallies: [Tally]) {
   planned = plan(tallies)
   chosen = Outcome {
@@ -158,8 +162,7 @@ fn expect_best_plan(tallies: [Tally]) {
   }
 
   // Not even a plan that scraps more pieces calls for less new steel.
-  keeping =
-    all_outcomes(each_piece(tallies, it => it.spare()), each_piece(tallies, it => it.missing()))
+  keeping = all_outcomes(each_piece(tallies, spare_pieces), each_piece(tallies, missing_pieces))
   expect keeping.map(it => it.steel).min() == chosen.steel
   expect keeping.min() == chosen
 
@@ -193,4 +196,159 @@ test "that order holds where bars differ by a millimeter or two, and by up to 10
   }
 
   expect_best_plan(tallies)
+}
+
+// ## Jobs that are too large to try every way
+//
+// Any plan can be turned into any other by passing pieces round in circles, from mark to mark and
+// through the yard, where scrap goes and new steel comes from. So a plan is the best just if no
+// such circle, however long, improves it.
+
+// Pieces that a plan reworks. Each mark is given by its position among the tallies.
+data Move { from: Int, to: Int, count: Int }
+
+// One step in a circle, and what it adds to the outcome.
+data Step { from: Int, to: Int, cost: Outcome }
+
+const no_cost = Outcome { scrapped: 0, steel: 0, operations: 0 }
+
+fn Outcome.plus(self, other: Outcome) -> Outcome {
+  Outcome {
+    scrapped: @scrapped + other.scrapped,
+    steel: @steel + other.steel,
+    operations: @operations + other.operations,
+  }
+}
+
+fn possible_steps(tallies: [Tally], chosen: [Move]) -> List<Step> {
+  yard = tallies.size
+  var steps = List<Step>()
+  for i, mark in tallies {
+    given = chosen.sum(it => if it.from == i { it.count } else { 0 })
+    if given < spare_pieces(mark) { steps.push(step(yard, i, scrapped: -1)) }
+    if given > 0 { steps.push(step(i, yard, scrapped: 1)) }
+
+    received = chosen.sum(it => if it.to == i { it.count } else { 0 })
+    length = Int(mark.design.shape.length)
+    if received < missing_pieces(mark) { steps.push(step(i, yard, steel: -length)) }
+    if received > 0 { steps.push(step(yard, i, steel: length)) }
+
+    for j, other in tallies {
+      if spare_pieces(mark) == 0 or missing_pieces(other) == 0 { continue }
+      work = fewest_operations(mark.design.shape, other.design.shape) else continue
+      steps.push(step(i, j, operations: work))
+      if chosen.any(it => it.from == i and it.to == j) { steps.push(step(j, i, operations: -work)) }
+    }
+  }
+
+  steps
+}
+
+fn step(from: Int, to: Int, scrapped: Int = 0, steel: Int = 0, operations: Int = 0) -> Step {
+  Step { from, to, cost: Outcome { scrapped, steel, operations } }
+}
+
+// This is Bellman and Ford's search. The cheapest way to reach each place stops getting cheaper,
+// within as many rounds as there are places, unless some circle pays.
+fn can_improve(tallies: [Tally], chosen: [Move]) -> Bool {
+  steps = possible_steps(tallies, chosen)
+  var cheapest = List.filled(tallies.size + 1, no_cost)
+  for _ in 0..=tallies.size {
+    before = copy cheapest
+    for it in steps {
+      cost = cheapest[it.from].plus(it.cost)
+      if cost < cheapest[it.to] { cheapest[it.to] = cost }
+    }
+
+    if cheapest == before { return false }
+  }
+
+  true
+}
+
+// Numbers the marks in a random order, so that the planner can't get by on following the list.
+fn expect_no_better_plan(take marks: List<Tally>, edit rng: random.Rng) {
+  rng.shuffle(edit marks)
+  for i in 0..marks.size { marks[i].design.mark = Mark(i + 1) }
+  chosen = plan(marks).batches
+    .map(it => Move { from: Int(it.from.mark) - 1, to: Int(it.to.mark) - 1, count: it.count })
+  expect not can_improve(marks, chosen)
+}
+
+// Its bars are so alike that most spare ones could fill several gaps.
+fn tangled_job(edit rng: random.Rng, mark_count: Size, most_pieces: Size) -> List<Tally> {
+  List.filled_by(mark_count, i => {
+    length = 60 + 10 * rng.below(4) + rng.below(2)
+    holes = [10, 20, 40, 50].filter(_ => rng.below(3) == 0)
+    shape = bar(length, holes, profile: if rng.below(8) == 0 { "HEA160" } else { "IPE200" })
+    tally(i + 1, shape, needed: rng.below(most_pieces + 1), on_hand: rng.below(most_pieces + 1))
+  })
+}
+
+// Each made bar can become the wanted bar at its own place in the chain, or the next one. The next
+// takes more work, since that cuts off the holes at its left end, which have to be drilled again.
+fn made_link(place: Int, end_holes: Size) -> Shape {
+  bar(400, List.filled_by(end_holes, i => i + 1) + [100, 150 + 4 * place])
+}
+
+fn wanted_link(place: Int, previous: Int, length: Int) -> Shape {
+  holes = List.filled_by(8, i => i + 1) + [70, 100, 120 + 4 * previous, 150 + 4 * place]
+  bar(length, holes.sorted())
+}
+
+test "the search for a better plan agrees with trying every way" (seed: u32) {
+  var rng = random.new(seed), chosen = List<Move>()
+  marks = tangled_job(edit rng, 6, most_pieces: 2)
+  var spare = marks.map(spare_pieces), missing = marks.map(missing_pieces), operations = 0
+  for _ in 0..rng.below(100) {
+    (from, to) = (rng.below(marks.size), rng.below(marks.size))
+    if spare[from] == 0 or missing[to] == 0 { continue }
+    operations += fewest_operations(marks[from].design.shape, marks[to].design.shape) else continue
+    spare[from] -= 1
+    missing[to] -= 1
+    chosen.push(Move { from, to, count: 1 })
+  }
+
+  steel = List.filled_by(marks.size, i => missing[i] * marks[i].design.shape.length).sum()
+  best = all_outcomes(each_piece(marks, spare_pieces), each_piece(marks, missing_pieces)).min()
+  expect can_improve(marks, chosen)
+    == (best != Outcome { scrapped: spare.sum(), steel, operations })
+}
+
+test "no exchange of pieces improves a plan for up to 60 marks" (seed: u32) {
+  var rng = random.new(seed)
+  (mark_count, most_pieces) = (10 + rng.below(51), [1, 5, 9999][rng.below(3)])
+  expect_no_better_plan(tangled_job(edit rng, mark_count, most_pieces), edit rng)
+}
+
+test "a millimeter is saved by passing pieces along a chain of any length" {
+  links = each(1..=40)
+  made = List.filled_by(links, i => tally(i + 1, made_link(i, 8), on_hand: 3))
+  wanted = List.filled_by(links + 1, i => {
+    length = if i == 0 { 366 } else if i == links { 367 } else { 368 }
+    tally(101 + i, wanted_link(i, i - 1, length), needed: 3)
+  })
+
+  planned = plan(made + wanted)
+  expect moves(planned) == List.filled_by(links, i => "3 B{i + 1} to B{102 + i}")
+  expect new_steel(planned) == 3 * 366
+}
+
+test "no exchange improves a plan whose marks form a chain, or a ring, of up to 40 links" (
+  seed: u32,
+) {
+  var rng = random.new(seed), marks = List<Tally>()
+  (places, is_ring, unevenness) = (6 + rng.below(35), rng.below(2) == 0, 1 + rng.below(3))
+  for place in 0..places {
+    // The short bars are far apart, so choosing which to make new moves the pieces between them.
+    is_short = place == 0 or place == places - 1 or rng.below(places) == 0
+    length = if is_short { 365 + rng.below(3) } else { 368 }
+    wanted = wanted_link(place, (place - 1).floor_mod(places), length)
+    marks.push(tally(0, wanted, needed: 2 + rng.below(unevenness)))
+    if is_ring or place < places - 1 {
+      marks.push(tally(0, made_link(place, rng.below(9)), on_hand: 2 + rng.below(unevenness)))
+    }
+  }
+
+  expect_no_better_plan(marks, edit rng)
 }
