@@ -20,7 +20,8 @@ pub data JobSummary {
   draft: Stage?,  // It's none if the draft has no changes, or if the user may not see it.
 }
 
-fn summary(db: State, user: User, id: Str, job: Job) -> JobSummary {
+// This has only what the shop may see.
+fn summary(db: State, id: Str, job: Job) -> JobSummary {
   number = db.revision_count(id)
   counts = tallies.for_list(db, id, db.issued_parts(id))
   JobSummary {
@@ -30,23 +31,25 @@ fn summary(db: State, user: User, id: Str, job: Job) -> JobSummary {
     needed: counts.sum(it => it.needed),
     ready: counts.sum(it => it.on_hand - it.spare()),
     spare: counts.sum(it => it.spare()),
-    draft: stage_of_changes(db, user, id),
+    draft: none,
   }
 }
 
-fn stage_of_changes(db: State, user: User, id: Str) -> Stage? {
-  if not access.may(user, :see_drafts) { return none }
-  draft = access.draft(db, user, id, :see_drafts)
-  if checking.has_changes(db, id, draft) { draft.stage } else { none }
+fn with_draft(db: State, user: User, issued: JobSummary) -> JobSummary {
+  draft = access.draft(db, user, issued.id, :see_drafts)
+  if not checking.has_changes(db, issued.id, draft) { return issued }
+  JobSummary { ..issued, draft: draft.stage }
 }
 
 // Gives the newest first.
 export query list(user: User, db: State) -> List<JobSummary> {
-  access.jobs(db, user).reversed().map(((id, job)) => summary(db, user, id, job))
+  issued = access.jobs(db, user).reversed().map(((id, job)) => summary(db, id, job))
+  if access.may(user, :see_drafts) { issued.map(it => with_draft(db, user, it)) } else { issued }
 }
 
 export query one(user: User, db: State, id: Text) -> JobSummary {
-  summary(db, user, id, access.job(db, user, id, :see_issued))
+  issued = summary(db, id, access.job(db, user, id, :see_issued))
+  if access.may(user, :see_drafts) { with_draft(db, user, issued) } else { issued }
 }
 
 export mutation add(user: User, edit db: State, edit tx: Tx, name: JobName) -> Text {
