@@ -5,6 +5,7 @@ import ./main { play }
 import ./plant { Plant, new_plant }
 import ./parts
 import ./jobs
+import ./revisions
 
 with scenarios
 
@@ -80,6 +81,40 @@ test "a list that's issued twice at once becomes one revision" {
     replies = tasks.map_index(2, _ => plant.checker.post_call(issuing))
     expect replies.count(reply => reply.status() == 200) == 1
     expect plant.checker.send(Server.checking.proposal(plant.job)).revision == 2
+  })
+}
+
+test "a change that races with an issue never reaches the shop unseen" {
+  play(() => {
+    plant = new_plant()
+    plant.add(typed("Joist", 6000))
+    issuing = Server.checking.issue(plant.seen_draft(), "")
+    adding = Server.parts.add(plant.job, typed("Post", 3000))
+    statuses = simulate(only: [], () => tasks.map_index(2, i => {
+      reply = if i == 0 {
+        plant.checker.post_call(issuing)
+      } else {
+        plant.drafter.post_call(adding)
+      }
+
+      reply.status()
+    }))
+
+    issued = plant.checker.send(Server.revisions.contents(plant.job, none))?.parts else []
+    expect statuses == [if issued.is_empty() { 400 } else { 200 }, 200]
+    expect issued.all(it => it.part.name == "Joist") and plant.parts().size == 2
+  })
+}
+
+test "two jobs that are issued at once agree on the marks of their new shapes" {
+  play(() => {
+    barn = new_plant()
+    depot = Plant { ..barn, job: barn.drafter.send(Server.jobs.add("Depot")) }
+    barn.paste("Joist,IPE200,6000,50,1\nPost,IPE200,3000,,1")
+    depot.paste("Post,IPE200,3000,,1\nRafter,IPE200,6000,5950,1")
+    issuing = [barn.seen_draft(), depot.seen_draft()].map(seen => Server.checking.issue(seen, ""))
+    _ = simulate(only: [], () => tasks.map_index(2, i => barn.checker.post_call(issuing[i])))
+    expect labels(barn).sorted() == ["B1", "B2"] and labels(depot) == labels(barn).reversed()
   })
 }
 

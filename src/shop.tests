@@ -100,6 +100,22 @@ test "a mistake is undone once, and only while its pieces are on hand" {
   })
 }
 
+test "of three workers who undo the same entry at once, one gets through" {
+  play(() => {
+    plant = issued_plant()
+    plant.record(1, :made, 5)
+    plant.record(1, :made, 1)
+    newest = plant.worker.send(Server.shop.log(plant.job, none)).items[0]
+    undoing = Server.shop.undo(plant.job, newest.id)
+    simulate(only: [], () => {
+      replies = tasks.map_index(3, _ => plant.worker.post_call(undoing))
+      expect replies.count(reply => reply.contains("already been undone")) == 2
+    })
+
+    expect plant.counts() == [5]
+  })
+}
+
 test "the shop works to the issued list, whatever the draft says" {
   play(() => {
     plant = issued_plant()

@@ -157,3 +157,10 @@ test "an undo reverses work that its job recorded" {
     db.add_entry("3", Entry { ..undoing("1", 3), job_id: "shed" })
   }) == []
 }
+
+test "an entry is undone only once" {
+  var db = sample_state()
+  expect not db.log.has_conflict(("barn", "3"), undoing("1", 3))
+  db.add_entry("2", undoing("1", 3))
+  expect db.log.has_conflict(("barn", "3"), undoing("1", 3))
+}
