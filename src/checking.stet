@@ -31,7 +31,7 @@ export query proposal(user: User, db: State, job_id: Text) -> Proposal {
     db.draft(job_id) is some(shown)
       and result.version == Version { job_id, number: shown.version }
       and any marked: List<MarkedPart> {
-        marked.map(it => it.part) == shown.parts
+        marking.is_preview(marked, db, shown.parts)
           and changes.shows_each_difference(result.changes, db.issued_parts(job_id), marked)
           and tallies.is_plan_for(result.plan, db, job_id, marked)
       }

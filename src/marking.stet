@@ -12,9 +12,7 @@ fn issued_mark(db: State, shape: Shape) -> Mark? {
 
 // For showing a draft. Parts whose shape has never been issued share a placeholder.
 pub fn preview(db: State, parts: [Part]) -> List<MarkedPart> {
-  claim result.map(it => it.part) == parts
-  claim every it in result { has_its_shapes_mark(db, it) }
-  claim if db.has_valid_marks() { only_matching_parts_share_a_mark(result) }
+  claim is_preview(result, db, parts)
 
   var placeholders = Map<Shape, Mark>(), marked = List<MarkedPart>()
   for done, part in parts {
@@ -85,6 +83,12 @@ spec fn only_adds_valid_marks(before: State, after: State) -> Bool {
       identical(after.marks.row(mark), before.marks.row(mark))
     }
   }
+}
+
+pub spec fn is_preview(marked: [MarkedPart], db: State, parts: [Part]) -> Bool {
+  marked.map(it => it.part) == parts
+    and (every it in marked { has_its_shapes_mark(db, it) })
+    and if db.has_valid_marks() { only_matching_parts_share_a_mark(marked) }
 }
 
 // A part has whichever mark has been issued for its shape, and otherwise a placeholder.

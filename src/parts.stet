@@ -11,6 +11,10 @@ import ./marking
 import ./state { DraftList, State, max_parts }
 
 export query list(user: User, db: State, job_id: Text) -> List<MarkedPart> {
+  claim if succeeds {
+    db.draft(job_id) is some(draft) and marking.is_preview(result, db, draft.parts)
+  }
+
   marking.preview(db, access.draft(db, user, job_id, :see_drafts).parts)
 }
 
