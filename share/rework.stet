@@ -76,6 +76,13 @@ fn find_one_way_round(piece: Shape, wanted: Shape, is_turned: Bool) -> Rework? {
   spare = piece.length - wanted.length
   cuts = cuts_that_fit(holes, wanted, spare)
   best = try cuts.min_by(cut => steps_for(holes, wanted, is_turned, cut, spare).operations())
+  steps = steps_for(holes, wanted, is_turned, best, spare)
+  prove every hole in wanted.holes {
+    holes.has(hole + best)
+      == any old_hole in piece.holes { lands_at(piece, steps, old_hole) == hole }
+  }
+
+  prove gives(piece, steps, wanted)
   prove every cut in cuts {
     work_at(holes, wanted, best, spare) <= work_at(holes, wanted, cut, spare)
   }
@@ -90,11 +97,17 @@ fn find_one_way_round(piece: Shape, wanted: Shape, is_turned: Bool) -> Rework? {
     prove work_at(holes, wanted, best, spare) <= work_at(holes, wanted, other.cut_left, spare)
   }
 
-  steps_for(holes, wanted, is_turned, best, spare)
+  steps
 }
 
 fn steps_for(holes: [Int], wanted: Shape, is_turned: Bool, cut_left: Int, spare: Int) -> Rework {
   claim cuts_and_holes(result) == work_at(holes, wanted, cut_left, spare)
+  claim result.is_turned == is_turned
+    and result.cut_left == cut_left
+    and result.cut_right == spare - cut_left
+  claim every hole: Int {
+    result.drill.has(hole) == (wanted.holes.has(hole) and not holes.has(hole + cut_left))
+  }
 
   drill = wanted.holes.filter(hole => not holes.has(hole + cut_left))
   Rework { is_turned, cut_left, cut_right: spare - cut_left, drill }
