@@ -83,17 +83,15 @@ fn find_one_way_round(piece: Shape, wanted: Shape, is_turned: Bool) -> Rework? {
   }
 
   prove gives(piece, steps, wanted)
-  prove every cut in cuts {
-    work_at(holes, wanted, best, spare) <= work_at(holes, wanted, cut, spare)
-  }
 
+  // Any other way takes at least the work that its cut calls for, and no cut calls for less than
+  // ours.
   prove every other: Rework {
     if other.is_turned == is_turned and gives(piece, other, wanted) {
       work_at(holes, wanted, best, spare) <= cuts_and_holes(other)
     }
   } by {
     each_missing_hole_is_drilled(holes, wanted, other.cut_left, other.drill)
-    prove work_at(holes, wanted, other.cut_left, spare) <= cuts_and_holes(other)
     prove work_at(holes, wanted, best, spare) <= work_at(holes, wanted, other.cut_left, spare)
   }
 
@@ -128,12 +126,7 @@ fn cuts_that_fit(holes: [Int], wanted: Shape, spare: Int) -> List<Int> {
 
   // A hole that no cut can remove has to line up with a wanted one, which leaves few cuts to try.
   if holes.first_where(hole => spare - clearance < hole < wanted.length + clearance) is some(kept) {
-    lining_up = wanted.holes.map(hole => kept - hole)
-    prove every cut in 0..=spare {
-      if fits(holes, cut, wanted) { lining_up.has(cut) }
-    }
-
-    return those_that_fit(lining_up, holes, wanted, spare)
+    return those_that_fit(wanted.holes.map(hole => kept - hole), holes, wanted, spare)
   }
 
   tried = cuts_to_try(holes, wanted, spare)

@@ -32,7 +32,6 @@ pub fn Shape.standard(self) -> Shape {
   claim result.matches(self) and result.is_standard()
 
   turned = @turned()
-  prove mirrored_holes(self) == turned.holes and mirrored_holes(turned) == @holes
   if turned.holes < @holes { turned } else { self }
 }
 
@@ -76,6 +75,5 @@ pub proof fn matching_bars_have_the_same_standard_holes(a: Shape, b: Shape) {
   if a.profile == b.profile and a.length == b.length {
     prove is_mirror_image(a, b) == (mirrored_holes(a) == b.holes)
     prove is_mirror_image(a, b) == (mirrored_holes(b) == a.holes)
-    prove (mirrored_holes(a) == mirrored_holes(b)) == (a.holes == b.holes)
   }
 }

@@ -48,13 +48,7 @@ pub fn assign(edit db: State, parts: [Part], now: Moment) -> List<MarkedPart> {
   claim only_adds_valid_marks(old db, db)
 
   var marked = List<MarkedPart>()
-  for done, part in parts {
-    invariant marked.map(it => it.part) == parts[..done]
-    invariant every it in marked { db.stands_for(it.mark, it.part.shape) }
-    invariant only_matching_parts_share_a_mark(marked)
-    invariant if (old db).has_one_mark_per_shape() { db.has_one_mark_per_shape() }
-    invariant only_adds_valid_marks(old db, db)
-
+  for part in parts {
     mark = issued_mark(db, part.shape) else add_mark(edit db, part.shape, now)
     marked.push(MarkedPart { part, mark })
   }

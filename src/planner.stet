@@ -28,12 +28,22 @@ pub fn plan(tallies: [Tally]) -> Plan {
   gaps = tallies.filter(tally => tally.missing() > 0)
   var batches = List<Batch>()
   for (pairing, count) in best_pairings(spares, gaps) {
+    invariant every batch in batches {
+      (any tally in tallies { tally.design == batch.from })
+        and (any tally in tallies { tally.design == batch.to })
+    }
+
     (from, to) = (spares[pairing.spare].design, gaps[pairing.gap].design)
     steps = rework.find(from.shape, to.shape) else panic("a pairing is made only if there's a way")
     batches.push(Batch { from, to, count, steps })
   }
 
-  Plan { lines: tallies.map(tally => line_for(tally, batches)), batches }
+  lines = tallies.map(tally => line_for(tally, batches))
+  prove every tally in tallies {
+    any line in lines { line.design == tally.design }
+  }
+
+  Plan { lines, batches }
 }
 
 // Whether each batch turns one line's shape into another's, with the least work, and the lines

@@ -20,16 +20,6 @@ pub proof fn shapes_are_spelled_apart(a: Shape, b: Shape) {
   about spelling(a), spelling(b)
   claim if spelling(a) == spelling(b) { a == b }
 
-  (a_length, b_length) = (signed_decimal(a.length), signed_decimal(b.length))
-  (a_holes, b_holes) = (listing(a.holes), listing(b.holes))
-  joined_parts_match(
-    a.profile,
-    a_length + [' '] + a_holes,
-    ' ',
-    b.profile,
-    b_length + [' '] + b_holes,
-  )
-  joined_parts_match(a_length, a_holes, ' ', b_length, b_holes)
   holes_are_listed_apart(a.holes, b.holes)
 }
 
