@@ -1,7 +1,9 @@
 # Notes
 
 ## Open questions
-None.
+- Should a worker be stopped if a mark's count has changed and then changed back since they saw it?
+  The server compares only the count and the revision. So if a workmate records four pieces as made
+  and then as reworked, a screen that missed both can record the same four as made again.
 
 ## Rules that always hold
 Who may see and do what:
@@ -24,7 +26,8 @@ Marks and revisions:
   aren't offered to another.
 - Once issued, a mark never comes to mean a different shape, and is never removed.
 - An issued revision never changes.
-- A checker issues exactly the list that they were looking at.
+- A checker issues exactly the list that they were looking at. So a draft's version goes up whenever
+  its parts are changed or issued, and a draft is never removed.
 
 The work to do:
 - Suggested rework never leaves an unwanted hole, or part of one. It gives exactly the wanted
@@ -59,7 +62,7 @@ The shop's counts:
 - The shop doesn't see a job until its first revision is issued.
 - The shop can record any work that could have been done on a mark that the job has ever been issued,
   even if the plan doesn't call for it. The plan then says what to do with any extra pieces.
-- If a mark's count or the job's revision has changed since a worker saw it, their record is refused
+- If a mark's count or the job's revision isn't the one that a worker saw, their record is refused
   once, so that they can look before they send it again.
 - An entry can be undone by any shop worker, while the pieces that it added are still on hand.
 - A piece is reworked into one piece at most, and its offcuts aren't tracked.
