@@ -2,6 +2,7 @@ import test_tabs { BrowserTab, css }
 import server/scenarios { becomes_true, wait }
 import ./main { play }
 import ./plant { issued_plant }
+import ../share/mark { Mark }
 
 with scenarios, test_tabs
 
@@ -83,6 +84,28 @@ test "a worker is stopped once if a workmate has just recorded the same mark" {
     expect tab.has_text(css("dialog.roomy"), "has changed since") and plant.counts() == [2]
     tab.click("Save")
     expect plant.counts() == [4]
+  })
+}
+
+test "a screen that missed four pieces being made and then reworked can't record them again" {
+  play(() => {
+    plant = issued_plant()
+    plant.shorten_joists()
+    tab = plant.worker.open_tab("/jobs/{plant.job}")
+    tab.click("Marks that are no longer on the list")
+    tab.click("Record B1 made")
+    tab.set_network(:offline)
+    plant.record(1, :made, 4)
+    plant.record(1, :reworked(Mark(2)), 4)
+    save(tab, 4)
+    tab.set_network(:ok)
+    wait(45s)
+    expect plant.counts() == [0, 4]
+    expect tab.has_text(css("dialog.roomy"), "Someone has just recorded B1")
+
+    // They may be other pieces after all.
+    tab.click("Save")
+    expect plant.counts() == [4, 4]
   })
 }
 
