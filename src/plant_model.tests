@@ -10,7 +10,7 @@ import ./checking { Version }
 import ./jobs
 import ./main { play }
 import ./marks
-import ./plant { Plant, new_plant }
+import ./plant { Plant, issued_plant, new_plant }
 import ./revisions
 import ./shop
 
@@ -204,5 +204,51 @@ test "the server agrees with a plain model of the plant" (seed: u32) with scenar
     }
 
     for model in models { model.expect_server_agrees(register) }
+  })
+}
+
+// ## Screens that are out of date
+
+// Records or undoes one piece's worth of work, if that can be done, and returns the marks that it
+// moved. With so few choices, a count often comes back to where it was.
+fn workmate_acts(plant: Plant, edit rng: Rng) -> List<Mark> {
+  entries = plant.worker.send(Server.shop.log(plant.job, none)).items
+  if rng.below(4) == 0 {
+    entry = entries[rng.below(entries.size)]
+    reply = plant.worker.post_call(Server.shop.undo(plant.job, entry.id))
+    return if reply.status() == 200 { marks_in(entry.work.mark, entry.work.operation) } else { [] }
+  }
+
+  (mark, operation) =
+    (1 + rng.below(2), [Operation.made, :scrapped, :reworked(Mark(2))][rng.below(3)])
+  reply = plant.worker.post_call(Server.shop.record(plant.seen_pile(mark), operation, 1))
+  if reply.status() == 200 { marks_in(Mark(mark), operation) } else { [] }
+}
+
+fn marks_in(mark: Mark, operation: Operation) -> List<Mark> {
+  if operation is :reworked(into) { [mark, into] } else { [mark] }
+}
+
+test "a record is refused just if the screen has missed work on its mark" (seed: u32)
+    with scenarios {
+  set_time_limit(5m)
+  play(() => {
+    plant = issued_plant()
+    plant.shorten_joists()
+    plant.record(1, :made, 2)
+    var rng = random.new(seed)
+    for _ in 0..20 {
+      mark = 1 + rng.below(2)
+      seen = plant.seen_pile(mark)
+      var missed = List<Mark>()
+      for _ in 0..rng.below(5) { missed += workmate_acts(plant, edit rng) }
+
+      recording = Server.shop.record(seen, :made, 1)
+      if missed.has(Mark(mark)) {
+        expect plant.worker.send(recording) fails e and e.code == "changed_elsewhere"
+      } else {
+        plant.worker.send(recording)
+      }
+    }
   })
 }
