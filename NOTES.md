@@ -1,10 +1,5 @@
 # Notes
 
-## Open questions
-- Should a worker be stopped if a mark's count has changed and then changed back since they saw it?
-  The server compares only the count and the revision. So if a workmate records four pieces as made
-  and then as reworked, a screen that missed both can record the same four as made again.
-
 ## Rules that always hold
 Who may see and do what:
 
@@ -62,8 +57,9 @@ The shop's counts:
 - The shop doesn't see a job until its first revision is issued.
 - The shop can record any work that could have been done on a mark that the job has ever been issued,
   even if the plan doesn't call for it. The plan then says what to do with any extra pieces.
-- If a mark's count or the job's revision isn't the one that a worker saw, their record is refused
-  once, so that they can look before they send it again.
+- If a worker's screen has missed a revision, or any record or undo that moved the mark's pieces,
+  their record is refused once, so that they can look before they send it again. That's so even if
+  the count has come back to what they saw. For rework, it goes by the mark that's being reworked.
 - An entry can be undone by any shop worker, while the pieces that it added are still on hand.
 - A piece is reworked into one piece at most, and its offcuts aren't tracked.
 - Of the plans that keep the needed pieces, the app picks by the most pieces saved, then the least

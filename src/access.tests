@@ -87,7 +87,8 @@ fn set_up_users(name: Str) -> Customer {
   plant = Plant { drafter, checker, worker, job: leaver.send(Server.jobs.add("{name}'s barn")) }
   plant.add(typed("Joist", 6000))
   plant.issue()
-  plant.record(1, :made, 2)
+  plant.record(1, :made, 3)
+  plant.record(1, :scrapped, 1)
   plant.shorten_joists()
   plant.record(1, :reworked(Mark(2)), 1)
   plant.add(typed("{name}'s post", 3000))

@@ -42,12 +42,30 @@ pub fn State.on_hand(self, job_id: Str, mark: Mark) -> Size {
   @stock.get((job_id, mark))?.on_hand() else 0
 }
 
+// How many pieces have ever come or gone. Unlike the count, this can't come back to what it was.
+pub fn State.turnover(self, job_id: Str, mark: Mark) -> Int {
+  claim result == if @stock.row((job_id, mark)) is some(row) { row.added + row.taken } else { 0 }
+
+  stock = @stock.get((job_id, mark)) else return 0
+  stock.added + stock.taken
+}
+
 // Whether each of one job's counts has moved by its `gain`, and no other job's has moved.
 pub spec fn counts_moved(before: State, after: State, job_id: Str, gain: fn(Mark) -> Int) -> Bool {
   every id: Text {
     every mark: Mark {
       after.on_hand(id, mark) - before.on_hand(id, mark)
         == if id == job_id { gain(mark) } else { 0 }
+    }
+  }
+}
+
+// Whether the turnover has risen for each mark whose count has moved, and fallen for none.
+pub spec fn turnover_shows_moves(before: State, after: State) -> Bool {
+  every id: Text {
+    every mark: Mark {
+      after.turnover(id, mark) - before.turnover(id, mark)
+        >= (after.on_hand(id, mark) - before.on_hand(id, mark)).abs()
     }
   }
 }

@@ -85,10 +85,18 @@ pub fn Plant.issue(self, note: checking.Note = "") {
   @checker.send(Server.checking.issue(@seen_draft(), note))
 }
 
+// A mark that the job has never been issued gets an empty pile.
 pub fn Plant.seen_pile(self, mark: Int) -> Seen<Pile> {
   worklist = @worker.send(Server.shop.worklist(@job))
-  on_hand = worklist.plan.lines.first_where(it => it.design.mark == Mark(mark))?.on_hand else 0
-  Seen.of(Pile { job_id: @job, mark: Mark(mark), revision: worklist.revision, on_hand })
+  empty = Pile {
+    job_id: @job,
+    mark: Mark(mark),
+    revision: worklist.revision,
+    on_hand: 0,
+    turnover: 0,
+  }
+
+  Seen.of(worklist.piles.first_where(it => it.mark == Mark(mark)) else empty)
 }
 
 pub fn Plant.record(self, mark: Int, operation: Operation, count: Quantity) {

@@ -11,26 +11,42 @@ import ./account
 import ./state { Entry, State, counts_moved }
 import ./tallies
 
-// `revision` is 0 if the job hasn't been issued.
-pub data Worklist { revision: Int, plan: Plan }
+// `revision` is 0 if the job hasn't been issued. There's a pile for each of the plan's lines.
+pub data Worklist { revision: Int, plan: Plan, piles: List<Pile> }
 
 export query worklist(user: User, db: State, job_id: Text) -> Worklist {
   claim if succeeds {
     issued = db.revisions.row((job_id, result.revision))?.parts else []
     result.revision == db.revisions.count_in(:under(job_id))
       and tallies.is_plan_for(result.plan, db, job_id, issued)
+      and every it in result.piles { it.job_id == job_id and it.is_current(db) }
   }
 
   _ = access.job(db, user, job_id, :see_issued)
-  Worklist {
+  plan = tallies.plan_for(db, job_id, db.issued_parts(job_id))
+  piles = plan.lines.map(line => pile(db, job_id, line.design.mark))
+  Worklist { revision: db.revision_count(job_id), plan, piles }
+}
+
+// One mark's pieces, as a worker saw them. If any have come or gone since, a workmate may have
+// recorded the very same pieces, and if the revision has changed, the work may no longer be wanted.
+pub data Pile { job_id: Text, key mark: Mark, revision: Int, on_hand: Int, turnover: Int }
+
+fn pile(db: State, job_id: Str, mark: Mark) -> Pile {
+  Pile {
+    job_id,
+    mark,
     revision: db.revision_count(job_id),
-    plan: tallies.plan_for(db, job_id, db.issued_parts(job_id)),
+    on_hand: db.on_hand(job_id, mark),
+    turnover: db.turnover(job_id, mark),
   }
 }
 
-// One mark's pieces, as a worker saw them. If their count has changed since, a workmate may have
-// recorded the very same pieces, and if the revision has, the work may no longer be wanted.
-pub data Pile { job_id: Text, key mark: Mark, revision: Int, on_hand: Int }
+spec fn Pile.is_current(self, db: State) -> Bool {
+  @revision == db.revision_count(@job_id)
+    and @on_hand == db.on_hand(@job_id, @mark)
+    and @turnover == db.turnover(@job_id, @mark)
+}
 
 // This takes any work that could have been done, and not only what the plan suggests, since steel
 // that was cut just before a revision is no less real.
@@ -47,11 +63,8 @@ export mutation record(
     counts_moved(old db, db, seen.value.job_id, it => done.gain(it))
   }
 
-  // Nothing is recorded from a screen that has missed a change to the count, or a revision.
-  claim if succeeds {
-    seen.value.on_hand == (old db).on_hand(seen.value.job_id, seen.value.mark)
-      and seen.value.revision == (old db).revision_count(seen.value.job_id)
-  }
+  // Nothing is recorded from a screen that has missed any work on the mark, or a revision.
+  claim if succeeds { seen.value.is_current(old db) }
 
   Pile { job_id, mark, .. } = seen.value
   _ = access.job(db, user, job_id, :record)
@@ -111,17 +124,11 @@ fn check_can_rework(db: State, job_id: Str, from: Mark, into: Mark) {
 
 fn check_is_current(db: State, seen: Seen<Pile>) {
   Pile { job_id, mark, .. } = seen.value
-  now = Pile {
-    job_id,
-    mark,
-    revision: db.revision_count(job_id),
-    on_hand: db.on_hand(job_id, mark),
-  }
-
+  now = pile(db, job_id, mark)
   message: Text = if now.revision != seen.value.revision {
     "Revision {now.revision} has just been issued. Look at it before you record this."
   } else {
-    "Someone has just recorded {mark.label()}, so there are {now.on_hand} on hand. Check that yours aren't the same pieces."
+    "Someone has just recorded {mark.label()}, and there are {now.on_hand} on hand. Check in the shop log that yours aren't the same pieces."
   }
 
   seen.check_unchanged(now, message)

@@ -182,6 +182,9 @@ pub State is saved_state.Stored {
       // checking.issues_what_was_seen rests on these.
       proved require every job_id: Text { after.follows(before, job_id) }
       proved require only_issues_drafts(before, after)
+
+      // shop.record goes by the turnover to tell whether a screen has missed any work.
+      proved require turnover_shows_moves(before, after)
     }
   }
 

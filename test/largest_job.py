@@ -50,8 +50,7 @@ def issue(job, bars, quantity):
 def plan_revision(name, made, wanted, quantity):
     job = call("jobs/add", name=name)
     issue(job, made, quantity)
-    for marked in call("parts/list", job_id=job):
-        pile = {"job_id": job, "mark": marked["mark"], "revision": 1, "on_hand": 0}
+    for pile in call("shop/worklist", job_id=job)["piles"]:
         call("shop/record", seen=pile, operation="made", count=quantity)
     issue(job, wanted, quantity)
 

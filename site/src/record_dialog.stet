@@ -7,27 +7,15 @@ import ../../share/part { Quantity }
 import ../../share/plan { Batch, Line, Plan }
 import ../../share/rework
 import ../../share/work { Operation, Work }
-import ../../src/shop { Pile, Worklist }
+import ../../src/shop { Pile }
 import ./drawing { Drawing, describe }
 import ./mark_tag { MarkTag }
 import ./plan_views { Instructions }
 
-pub view RecordDialog(
-  job: Text,
-  worklist: Worklist,
-  line: Line,
-  first_operation: Operation,
-  on.close,
-) {
+pub view RecordDialog(plan: Plan, line: Line, pile: Pile, first_operation: Operation, on.close) {
   live mark = line.design.mark
-  live decision = calls.deciding_on(Pile {
-    job_id: job,
-    mark: @mark,
-    revision: worklist.revision,
-    on_hand: line.on_hand,
-  })
-
-  live reworks = possible_reworks(worklist.plan, line)
+  live decision = calls.deciding_on(pile)
+  live reworks = possible_reworks(plan, line)
   var operation = first_operation
 
   action save(count: Quantity) {
@@ -59,7 +47,7 @@ pub view RecordDialog(
         {question(@operation)}
         <input class="count" name="count" type="number" inputmode="numeric" required autofocus/>
       </label>
-      <p class="muted">"The plan calls for {planned_count(worklist.plan, line, @operation)}."</p>
+      <p class="muted">"The plan calls for {planned_count(plan, line, @operation)}."</p>
       if @operation is :made and line.rework_in > 0 {
         <p class="alert warning">
           "Another {line.rework_in} should come from rework. Record those under “Shorten and drill”."

@@ -70,11 +70,12 @@ view ShopScreen(job: Text) at "/jobs/{job}" in JobLayout {
     }
   </EarlierMarks>
   if @recording is some((mark, operation))
-      and @plan.lines.first_where(it => it.design.mark == mark) is some(line) {
+      and @plan.lines.first_where(it => it.design.mark == mark) is some(line)
+      and @worklist.piles.first_where(it => it.mark == mark) is some(pile) {
     <RecordDialog
-      job={job}
-      worklist={@worklist}
+      plan={@plan}
       line={line}
+      pile={pile}
       first_operation={operation}
       on.close={@recording = none}
     />
