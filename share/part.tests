@@ -27,6 +27,16 @@ test "a hole that can't be drilled, or can't be read, is explained" {
   expect read_shape("IPE200", "6000", holes) fails e and e == Problem { field: "holes", message }
 }
 
+test "a position that could be one hole or two is refused, wherever it is in the list" {
+  (holes, message) = each(
+    ("1,200,2,400", "“1,200” could be one hole or two. Write “1200” or “1, 200”."),
+    ("50,1,200", "“1,200” could be one hole or two. Write “1200” or “1, 200”."),
+    ("1 200, 2 400", "“1 200” could be one hole or two. Write “1200” or “1, 200”."),
+    ("62,5; 125", "“62,5” could be one hole or two. Write a whole number of mm, or “62, 5”."),
+  )
+  expect read_shape("IPE200", "6000", holes) fails e and e == Problem { field: "holes", message }
+}
+
 test "a part can have 100 holes, but no more" {
   expect read_shape("IPE200", "6000", list_positions(List.filled_by(100, i => i + 1))).holes.size
     == 100
