@@ -1,3 +1,4 @@
+import random
 import ./rework { Sketch }
 import ./shape { bar }
 
@@ -53,4 +54,39 @@ test "a mistake names its field" {
 test "a part reads back from its form" (sketch: Sketch, quantity: Quantity) {
   part = Part { id: "1", name: "Joist", shape: sketch.shape(), quantity }
   expect part.typed().to_part("1") == part
+}
+
+// ## The ways in which people write numbers
+
+table Style   | thousands: Str | point: Str | between: List<Text> {
+  plain       | ""             | "."        | [", ", "; ", ";", " ", ","]
+  british     | ","            | "."        | [", ", "; ", ";", " ", ","]
+  spaced      | " "            | "."        | [", ", "; ", ";", " ", ","]
+  continental | ""             | ","        | [", ", "; ", ";", " "]
+  french      | " "            | ","        | [", ", "; ", ";", " "]
+  german      | "."            | ","        | [", ", "; ", ";", " "]
+}
+
+fn Style.write(self, whole: Int, fraction: Str) -> Text {
+  digits: Text = if whole < 1000 {
+    "{whole}"
+  } else {
+    "{whole / 1000}{@thousands}{(whole % 1000).zero_pad(3)}"
+  }
+
+  if fraction.is_empty() { digits } else { "{digits}{@point}{fraction}" }
+}
+
+test "however holes are written, they're read as they were meant, or refused" (seed: u32) {
+  var rng = random.new(seed)
+  for style in Style.all {
+    length = 2 + rng.below([200, 6000, max_length - 1][rng.below(3)])
+    meant = Set.of(List.filled_by(1 + rng.below(4), _ => 1 + rng.below(length - 1))).into_list()
+    fractions = meant.map(_ => Text(["", "", "", "", "5", "25"][rng.below(6)]))
+    written = List.filled_by(meant.size, i => style.write(meant[i], fractions[i]))
+    between = style.between[rng.below(style.between.size)]
+
+    shape = read_shape("IPE200", "{length}", written.join(between)) catch _ { continue }
+    expect shape.holes == meant.sorted() and fractions.all(it => it.is_empty())
+  }
 }
