@@ -48,7 +48,9 @@ The shop's counts:
   up to 1,000 parts.
 - A profile's case and spacing don't matter, so "ipe 200" is IPE200. It isn't checked against a
   catalog, so UB203X133X25 and 203X133X25UB are different profiles.
-- A position such as "1,200", which could be one hole or two, is refused.
+- A position that could be one hole or two is refused, wherever it is in the list. That's "1,200" or
+  "1 200" on a bar of over 1,200 mm, and "62,5" or "62,25" unless it's in a longer run of bare
+  commas, as in "30,90,150". A semicolon, or a comma and a space, always separates two holes.
 - No two jobs have the same name, and nor do two parts of one job.
 - A shape gets the next mark (B1, B2 and so on) when it's first issued, and keeps it if it comes back
   later. Until then a draft calls it "New 1", "New 2" and so on.

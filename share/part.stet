@@ -55,14 +55,10 @@ pub fn read_shape(typed_profile: Str, typed_length: Str, typed_holes: Str) -> Sh
 }
 
 fn read_holes(typed: Str, length: Length) -> List<Int> {
-  var holes = List<Int>()
-  for word in unicode.trim(typed).replace(";", " ").split(' ') {
-    check_commas(word.strip_suffix(",") else word, length)
-    for number in word.split(',') {
-      if not number.is_empty() { holes.push(read_hole(number, length)) }
-    }
-  }
+  entries = split_entries(unicode.trim(typed))
+  for i in 1..entries.size { check_are_two_holes(entries, i, length) }
 
+  var holes = entries.map(entry => read_hole(entry.number, length))
   if holes.size > max_holes { fail bad_holes("A part can have up to {max_holes} holes.") }
   holes.sort()
   if not is_ascending(holes) { fail bad_holes("Two holes are at the same position.") }
@@ -79,12 +75,40 @@ fn read_hole(number: Str, length: Length) -> Int {
   position
 }
 
-// On a long enough bar, "1,200" could be either one hole or two, and a wrong guess would spoil it.
-fn check_commas(word: Str, length: Length) {
-  (thousands, some(rest)) = word.cut(',') else return
-  if rest.size == 3 and "{thousands}{rest}".to_int() is some(joined) and joined < length {
-    fail bad_holes("“{word}” could be one hole or two. Write “{joined}” or “{thousands}, {rest}”.")
+// One of a list's numbers, and the separators that come before it.
+data Entry { gap: Str, number: Str }
+
+const separators = ascii_set(" ,;")
+
+fn split_entries(typed: Str) -> List<Entry> {
+  var entries = List<Entry>(), at = 0
+  loop {
+    start = typed.bytes.skip(at, separators)
+    if start == typed.size { return entries }
+    end = start + (typed.bytes[start..].find_in(separators) else typed.size - start)
+    entries.push(Entry { gap: typed[at..start], number: typed[start..end] })
+    at = end
   }
+}
+
+// Fails if entry `i` and the one before could be one position, since a wrong guess spoils the bar.
+fn check_are_two_holes(entries: [Entry], i: Int, length: Length) {
+  (first, gap, second) = (entries[i - 1].number, entries[i].gap, entries[i].number)
+  joined = "{first}{second}".to_int() else return
+
+  // Someone who lists holes as "30,90,150" doesn't use a comma for fractions.
+  is_among_commas = entries[i - 1].gap == "," or entries.get(i + 1)?.gap == ","
+  as_one: Text = if gap is "," | " " and second.size == 3 and joined < length {
+    "“{joined}”"
+  } else if gap == "," and second.size < 3 and not is_among_commas {
+    "a whole number of mm,"
+  } else {
+    return
+  }
+
+  fail bad_holes(
+    "“{first}{gap}{second}” could be one hole or two. Write {as_one} or “{first}, {second}”."
+  )
 }
 
 fn bad_holes(message: Str) -> Problem { Problem { field: "holes", message } }

@@ -38,6 +38,12 @@ test "a position that could be one hole or two is refused, wherever it is in the
   expect read_shape("IPE200", "6000", holes) fails e and e == Problem { field: "holes", message }
 }
 
+test "holes near the left end are read as two where they can't be one" {
+  expect read_shape("IPE200", "6000", each("1, 200", "1;200", "200 1")).holes == [1, 200]
+  expect read_shape("IPE200", "6000", each("30,90,150", "30 90 150")).holes == [30, 90, 150]
+  expect read_shape("IPE200", "6000", each("40,120", "40 120")).holes == [40, 120]
+}
+
 test "a part can have 100 holes, but no more" {
   expect read_shape("IPE200", "6000", list_positions(List.filled_by(100, i => i + 1))).holes.size
     == 100
