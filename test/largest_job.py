@@ -93,10 +93,15 @@ def perforated(length):
     return length, range(100, 10_001, 100)
 
 
+def punched_all_along(length):
+    return length, range(100, length - 50, 320)
+
+
 def main():
     sign_in()
     check_revision("Bolted beams", bolted, shortest=4000, shortened_by=201)
     check_revision("Perforated rails", perforated, shortest=12_000, shortened_by=1)
+    check_revision("Rails cut to a third", punched_all_along, shortest=30_000, shortened_by=62 * 320)
     check_a_millimeter_outweighs_any_work()
 
 
