@@ -1,5 +1,6 @@
 #!/usr/bin/env python3
 """Runs the largest jobs through the built server, and revises every part after it has been made."""
+import contextlib
 import http.client
 import json
 import os
@@ -97,19 +98,22 @@ def punched_all_along(length):
     return length, range(100, length - 50, 320)
 
 
-def main():
-    sign_in()
-    check_revision("Bolted beams", bolted, shortest=4000, shortened_by=201)
-    check_revision("Perforated rails", perforated, shortest=12_000, shortened_by=1)
-    check_revision("Rails cut to a third", punched_all_along, shortest=30_000, shortened_by=62 * 320)
-    check_a_millimeter_outweighs_any_work()
+@contextlib.contextmanager
+def signed_in_to_server():
+    settings = {**os.environ, "ADMIN_EMAIL": ADMIN["email"], "ADMIN_PASSWORD": ADMIN["password"]}
+    with open("server.log", "w") as log:
+        server = subprocess.Popen([os.environ["PROGRAM"]], env=settings, stdout=log, stderr=log)
+        try:
+            sign_in()
+            yield
+        finally:
+            server.terminate()
+            server.wait()
 
 
-settings = {**os.environ, "ADMIN_EMAIL": ADMIN["email"], "ADMIN_PASSWORD": ADMIN["password"]}
-with open("server.log", "w") as log:
-    server = subprocess.Popen([os.environ["PROGRAM"]], env=settings, stdout=log, stderr=log)
-    try:
-        main()
-    finally:
-        server.terminate()
-        server.wait()
+if __name__ == "__main__":
+    with signed_in_to_server():
+        check_revision("Bolted beams", bolted, shortest=4000, shortened_by=201)
+        check_revision("Perforated rails", perforated, shortest=12_000, shortened_by=1)
+        check_revision("Rails cut to a third", punched_all_along, shortest=30_000, shortened_by=62 * 320)
+        check_a_millimeter_outweighs_any_work()
