@@ -50,7 +50,7 @@ pub fn find(piece: Shape, wanted: Shape) -> Rework? {
 }
 
 fn find_one_way_round(piece: Shape, wanted: Shape, is_turned: Bool) -> Rework? {
-  require piece.profile == wanted.profile
+  require piece.profile == wanted.profile and piece.length >= wanted.length
   claim if result is some(found) { gives(piece, found, wanted) }
   claim if result is none {
     every rework: Rework {
@@ -66,7 +66,7 @@ fn find_one_way_round(piece: Shape, wanted: Shape, is_turned: Bool) -> Rework? {
     }
   }
 
-  holes = piece.holes.map(hole => if is_turned { piece.length - hole } else { hole })
+  holes = laid_holes(piece, is_turned)
   prove every rework: Rework {
     if rework.is_turned == is_turned and gives(piece, rework, wanted) {
       fits(holes, rework.cut_left, wanted)
@@ -74,8 +74,7 @@ fn find_one_way_round(piece: Shape, wanted: Shape, is_turned: Bool) -> Rework? {
   }
 
   spare = piece.length - wanted.length
-  cuts = cuts_that_fit(holes, wanted, spare)
-  best = try cuts.min_by(cut => steps_for(holes, wanted, is_turned, cut, spare).operations())
+  best = try best_cut(holes, wanted, spare)
   steps = steps_for(holes, wanted, is_turned, best, spare)
   prove every hole in wanted.holes {
     holes.has(hole + best)
@@ -98,7 +97,17 @@ fn find_one_way_round(piece: Shape, wanted: Shape, is_turned: Bool) -> Rework? {
   steps
 }
 
+fn laid_holes(piece: Shape, is_turned: Bool) -> List<Int> {
+  claim is_in_order(result) and every hole in result { hole > 0 }
+  claim every hole: Int {
+    result.has(hole) == piece.holes.has(if is_turned { piece.length - hole } else { hole })
+  }
+
+  if is_turned { piece.holes.reversed().map(hole => piece.length - hole) } else { piece.holes }
+}
+
 fn steps_for(holes: [Int], wanted: Shape, is_turned: Bool, cut_left: Int, spare: Int) -> Rework {
+  proved require is_in_order(holes)
   claim cuts_and_holes(result) == work_at(holes, wanted, cut_left, spare)
   claim result.is_turned == is_turned
     and result.cut_left == cut_left
@@ -107,70 +116,141 @@ fn steps_for(holes: [Int], wanted: Shape, is_turned: Bool, cut_left: Int, spare:
     result.drill.has(hole) == (wanted.holes.has(hole) and not holes.has(hole + cut_left))
   }
 
-  drill = wanted.holes.filter(hole => not holes.has(hole + cut_left))
+  var drill = List<Int>(), at: Size = 0
+  for done, hole in wanted.holes {
+    invariant at <= holes.size
+    invariant drill == wanted.holes[..done].filter(it => not holes.has(it + cut_left))
+
+    at = count_below(holes, hole + cut_left, guess: at)
+    if holes.get(at) != hole + cut_left { drill.push(hole) }
+  }
+
   Rework { is_turned, cut_left, cut_right: spare - cut_left, drill }
 }
 
-// Returns lengths that could be cut off the left end, where `spare` has to come off in all.
-fn cuts_that_fit(holes: [Int], wanted: Shape, spare: Int) -> List<Int> {
-  claim every cut in result { 0 <= cut <= spare and fits(holes, cut, wanted) }
-
-  claim if result.is_empty() {
-    every cut in 0..=spare { not fits(holes, cut, wanted) }
-  }
-
-  // A cut is left out only if it takes the most work that any could.
+// Returns the length to cut off the left end, where `spare` has to come off in all.
+fn best_cut(holes: [Int], wanted: Shape, spare: Int) -> Int? {
+  proved require is_in_order(holes) and spare >= 0 and every hole in holes { hole > 0 }
+  claim if result is some(best) { 0 <= best <= spare and fits(holes, best, wanted) }
   claim every cut in 0..=spare {
-    if fits(holes, cut, wanted) and saves_work(holes, wanted, cut, spare) { result.has(cut) }
-  }
-
-  // A hole that no cut can remove has to line up with a wanted one, which leaves few cuts to try.
-  if holes.first_where(hole => spare - clearance < hole < wanted.length + clearance) is some(kept) {
-    return those_that_fit(wanted.holes.map(hole => kept - hole), holes, wanted, spare)
-  }
-
-  tried = cuts_to_try(holes, wanted, spare)
-  prove every cut in 0..=spare {
-    if saves_work(holes, wanted, cut, spare) { tried.has(cut) }
-  }
-
-  fitting = those_that_fit(tried, holes, wanted, spare)
-  if fitting.is_empty() {
-    prove every cut in 0..=spare { not fits(holes, cut, wanted) } by {
-      untried_cut_fails_too(holes, wanted, tried, cut)
+    if fits(holes, cut, wanted) {
+      result is some(best)
+        and work_at(holes, wanted, best, spare) <= work_at(holes, wanted, cut, spare)
     }
   }
 
-  fitting
-}
+  cuts = cuts_to_try(holes, wanted, spare)
+  var best: Int? = none, least_work = 0, first: Size = 0, end: Size = 0
+  for done, cut in cuts {
+    invariant first <= holes.size and end <= holes.size
+    invariant if best is some(it) {
+      0 <= it <= spare
+        and fits(holes, it, wanted)
+        and least_work == work_at(holes, wanted, it, spare)
+    }
 
-fn those_that_fit(cuts: [Int], holes: [Int], wanted: Shape, spare: Int) -> List<Int> {
-  claim every cut in result { 0 <= cut <= spare and fits(holes, cut, wanted) }
-  claim every cut in cuts {
-    if 0 <= cut <= spare and fits(holes, cut, wanted) { result.has(cut) }
+    invariant every it in cuts[..done] {
+      if fits(holes, it, wanted) {
+        best is not none and least_work <= work_at(holes, wanted, it, spare)
+      }
+    }
+
+    first = count_below(holes, cut - clearance + 1, guess: first)
+    end = count_below(holes, cut + wanted.length + clearance, guess: end)
+    left_in = holes[first..end]
+    prove every hole: Int {
+      left_in.has(hole) == (holes.has(hole) and is_left_in(hole, cut, wanted))
+    }
+
+    proof each_hole_left_in_saves_one(holes, wanted, cut, left_in)
+
+    // Its work is known before it's known to fit, and few cuts beat the best so far.
+    work = Int(cut > 0) + Int(cut < spare) + wanted.holes.size - left_in.size
+    if (best is none or work < least_work) and are_all_wanted(left_in, cut, wanted) {
+      (best, least_work) = (cut, work)
+    }
   }
 
-  cuts.filter(cut => 0 <= cut <= spare and leaves_only_wanted_holes(holes, cut, wanted))
+  best
 }
 
-// The wanted bar can lie at either end of the piece, or where it reuses a hole, or just past a
-// hole.
+// The wanted bar can lie at either end of the piece, or just past a hole with the next one clear of
+// it, or where the first hole that's left in lines up with a wanted one.
 fn cuts_to_try(holes: [Int], wanted: Shape, spare: Int) -> List<Int> {
-  claim has_every_stop(result, holes, wanted)
-  claim result.has(spare)
+  proved require is_in_order(holes) and spare >= 0 and every hole in holes { hole > 0 }
+  claim result.has(0) and result.has(spare) and every cut in result { 0 <= cut <= spare }
+  claim every cut in 0..=spare { covers(result, holes, cut, wanted) }
 
-  at_ends: List<Int> = [0, spare]
-  reusing_a_hole = holes.flat_map(hole => wanted.holes.map(wanted_hole => hole - wanted_hole))
-  cuts = at_ends + reusing_a_hole + holes.map(hole => hole + clearance)
-  prove has_every_stop(cuts, holes, wanted)
-  Set.of(cuts).into_list()  // Evenly spaced holes give the same cut many times over.
+  sieve = Sieve(wanted.holes)
+  var cuts: List<Int> = [0, spare], least_cut = 0  // It takes this much to lose the holes so far.
+  for i, hole in holes {
+    invariant least_cut == if i == 0 { 0 } else { holes[i - 1] + clearance }
+    invariant cuts.has(0) and cuts.has(spare) and every cut in cuts { 0 <= cut <= spare }
+    invariant every cut in 0..=spare { cut >= least_cut or covers(cuts, holes, cut, wanted) }
+
+    if least_cut > spare { break }
+    if hole - least_cut >= wanted.length + clearance { cuts.push(least_cut) }
+    spec earlier = cuts
+    for done, wanted_hole in wanted.holes {
+      invariant every cut in earlier { cuts.has(cut) }
+      invariant every cut in cuts { 0 <= cut <= spare }
+      invariant every it in wanted.holes[..done] {
+        if least_cut <= hole - it <= spare and fits(holes, hole - it, wanted) {
+          cuts.has(hole - it)
+        }
+      }
+
+      cut = hole - wanted_hole
+      if cut < least_cut { break }
+
+      // Where holes are scattered, the very next one rules out most cuts.
+      is_ruled_out = holes.get(i + 1) is some(next)
+        and next - cut < wanted.length + clearance
+        and not sieve.may_have(next - cut)
+      if cut <= spare and not is_ruled_out { cuts.push(cut) }
+    }
+
+    least_cut = hole + clearance
+  }
+
+  cuts
 }
 
-fn leaves_only_wanted_holes(holes: [Int], cut_left: Int, wanted: Shape) -> Bool {
-  holes.all(hole => {
-    center = hole - cut_left
-    center <= -clearance or center >= wanted.length + clearance or wanted.holes.has(center)
-  })
+// Says in one step that a position isn't in a list, or else that it may be.
+type Sieve { slots: [Bool; 2048] }
+
+fn Sieve.new(positions: [Int]) -> Sieve {
+  claim every position in positions { result.may_have(position) }
+
+  var slots = [false; 2048]
+  for position in positions { slots[position.floor_mod(2048)] = true }
+  Sieve { slots }
+}
+
+fn Sieve.may_have(self, position: Int) -> Bool { @slots[position.floor_mod(2048)] }
+
+// Each limit is near the one before, so walking from the last answer beats a binary search.
+fn count_below(holes: [Int], limit: Int, guess: Size) -> Size {
+  proved require is_in_order(holes) and guess <= holes.size
+  claim result <= holes.size and every i in 0..holes.size { (holes[i] < limit) == (i < result) }
+
+  var count = guess
+  while count < holes.size and holes[count] < limit { count += 1 }
+  while count > 0 and holes[count - 1] >= limit { count -= 1 }
+  count
+}
+
+// This starts from the right, since most cuts are chosen to line up the holes on the left.
+fn are_all_wanted(holes: [Int], cut: Int, wanted: Shape) -> Bool {
+  claim result == every hole in holes { wanted.holes.has(hole - cut) }
+
+  var at = wanted.holes.size
+  for i in reverse 0..holes.size {
+    at = count_below(wanted.holes, holes[i] - cut, guess: at)
+    if wanted.holes.get(at) != holes[i] - cut { return false }
+  }
+
+  true
 }
 
 // ## What the claims mean
@@ -207,31 +287,33 @@ spec fn lands_at(piece: Shape, rework: Rework, hole: Int) -> Int {
 
 // ## Why no way is missed
 
-spec fn fits(holes: [Int], cut: Int, wanted: Shape) -> Bool {
-  every hole in holes {
-    hole - cut <= -clearance
-      or hole - cut >= wanted.length + clearance
-      or wanted.holes.has(hole - cut)
+spec fn is_in_order(holes: [Int]) -> Bool {
+  every j in 0..holes.size {
+    every i in 0..j { holes[i] < holes[j] }
   }
 }
 
-spec fn has_every_stop(cuts: [Int], holes: [Int], wanted: Shape) -> Bool {
-  cuts.has(0)
-    and (every hole in holes { cuts.has(hole + clearance) })
-    and (every hole in holes {
-      every wanted_hole in wanted.holes { cuts.has(hole - wanted_hole) }
-    })
+// Whether any part of a hole stays in the steel if `cut` comes off the left end.
+spec fn is_left_in(hole: Int, cut: Int, wanted: Shape) -> Bool {
+  -clearance < hole - cut < wanted.length + clearance
 }
 
-// If the wanted bar fitted at a place that wasn't tried, it would also fit a millimeter further
-// left, and so on until it came to one that was.
-proof fn untried_cut_fails_too(holes: [Int], wanted: Shape, tried: [Int], cut: Int) {
-  require cut >= 0 and has_every_stop(tried, holes, wanted)
-  require every stop in tried { not (0 <= stop <= cut and fits(holes, stop, wanted)) }
+spec fn fits(holes: [Int], cut: Int, wanted: Shape) -> Bool {
+  every hole in holes {
+    not is_left_in(hole, cut, wanted) or wanted.holes.has(hole - cut)
+  }
+}
 
-  claim not fits(holes, cut, wanted)
+spec fn loses_every_hole(holes: [Int], cut: Int, wanted: Shape) -> Bool {
+  every hole in holes { not is_left_in(hole, cut, wanted) }
+}
 
-  if cut > 0 { untried_cut_fails_too(holes, wanted, tried, cut - 1) }
+// A cut that fits may go untried only if it loses every hole, and so does one that's tried.
+spec fn covers(tried: [Int], holes: [Int], cut: Int, wanted: Shape) -> Bool {
+  not fits(holes, cut, wanted)
+    or tried.has(cut)
+    or (loses_every_hole(holes, cut, wanted)
+      and any it in tried { loses_every_hole(holes, it, wanted) })
 }
 
 // ## Why no way takes less work
@@ -245,9 +327,23 @@ spec fn missing_holes(holes: [Int], wanted: Shape, cut: Int) -> [Int] {
   wanted.holes.filter(hole => not holes.has(hole + cut))
 }
 
-// Whether this cut leaves an end as it is, or reuses a hole.
-spec fn saves_work(holes: [Int], wanted: Shape, cut: Int, spare: Int) -> Bool {
-  cut == 0 or cut == spare or any hole in wanted.holes { holes.has(hole + cut) }
+proof fn each_hole_left_in_saves_one(holes: [Int], wanted: Shape, cut: Int, left_in: [Int]) {
+  require is_in_order(left_in)
+  require every hole: Int {
+    left_in.has(hole) == (holes.has(hole) and is_left_in(hole, cut, wanted))
+  }
+
+  claim if fits(holes, cut, wanted) {
+    missing_holes(holes, wanted, cut).size == wanted.holes.size - left_in.size
+  }
+
+  prove is_in_order(wanted.holes)
+
+  if fits(holes, cut, wanted) {
+    reused = wanted.holes.filter(hole => holes.has(hole + cut))
+    pigeonhole(reused, hole => hole + cut, left_in)
+    pigeonhole(left_in, hole => hole - cut, reused)
+  }
 }
 
 // No two wanted holes are at the same position, so each takes a drilling of its own.
@@ -256,9 +352,7 @@ proof fn each_missing_hole_is_drilled(holes: [Int], wanted: Shape, cut: Int, dri
 
   claim missing_holes(holes, wanted, cut).size <= drill.size
 
-  prove every j in 0..wanted.holes.size {
-    every i in 0..j { wanted.holes[i] < wanted.holes[j] }
-  }
+  prove is_in_order(wanted.holes)
 
   pigeonhole(missing_holes(holes, wanted, cut), hole => hole, drill)
 }

@@ -1,3 +1,4 @@
+import random { Rng }
 import ./shape { bar }
 
 fn steps(
@@ -70,4 +71,19 @@ pub fn fewest_operations(piece: Shape, wanted: Shape) -> Int? {
 test "the way that's found takes the fewest cuts and holes" (piece: Sketch, wanted: Sketch) {
   expect find(piece.shape(), wanted.shape())?.operations()
     == fewest_operations(piece.shape(), wanted.shape())
+}
+
+// Its holes are `pitch` apart, but for a few that are missing or out of place.
+fn punched(edit rng: Rng, length: Int, pitch: Int) -> Shape {
+  start = 1 + rng.below(pitch)
+  spaced = List.filled_by(40, i => start + i * pitch + Int(rng.below(30) == 0))
+  bar(length, spaced.filter(at => at < length and rng.below(20) > 0))
+}
+
+test "bars that are punched all along take the fewest cuts and holes too" (seed: u32) {
+  var rng = random.new(seed)
+  (length, pitch) = (1 + rng.below(3000), 2 + rng.below(60))
+  piece = punched(edit rng, length, pitch * (1 + rng.below(3)))
+  wanted = punched(edit rng, 1 + rng.below(length), pitch)
+  expect find(piece, wanted)?.operations() == fewest_operations(piece, wanted)
 }

@@ -33,6 +33,11 @@ pub fn plan(tallies: [Tally]) -> Plan {
         and (any tally in tallies { tally.design == batch.to })
     }
 
+    invariant every batch in batches {
+      rework.gives(batch.from.shape, batch.steps, batch.to.shape)
+        and rework.no_way_takes_less(batch.from.shape, batch.steps, batch.to.shape)
+    }
+
     (from, to) = (spares[pairing.spare].design, gaps[pairing.gap].design)
     steps = rework.find(from.shape, to.shape) else panic("a pairing is made only if there's a way")
     batches.push(Batch { from, to, count, steps })

@@ -38,7 +38,7 @@ def sign_in():
 
 
 def row(number, length, holes, quantity):
-    return f"Part {number},IPE200,{length},{' '.join(map(str, holes))},{quantity}"
+    return f"Part {number},IPE200,{length},{';'.join(map(str, holes))},{quantity}"
 
 
 def issue(job, bars, quantity):
