@@ -1,5 +1,23 @@
 # Notes
 
+## Open questions
+- Should a pasted sheet be refused if its heading names another unit? Only a heading's first word is
+  read, so under "Length (in)", 240 is saved as 240 mm with no warning.
+- Do the plant's angles and channels come in left and right hands? A hole has no face or gauge, so
+  the two share a mark, and rework may turn one into the other. The alternative is a face for each
+  hole, or a list of profiles that can't be turned.
+- Is 20 mm from a lost hole's center to the cut enough, and can the saw take off as little as 1 mm?
+  A hole has no diameter, so one that's over 40 mm wide could leave a notch.
+- Should profiles come from a catalog? IPE-200 and IPE200 are different profiles, so a drafter who
+  retypes one as the other gets a new mark, and a plan that scraps the pieces that were made.
+- Should a record of rework also be stopped if the mark that it becomes has just moved? If a
+  workmate has wrongly recorded those pieces as made new, they're now counted under both entries.
+  Stopping it would also stop people who are making and reworking the same mark side by side.
+- Can a job have thousands of marks that were made, left the list, and were never reworked or
+  scrapped? Nothing limits those, and with enough of them its plan can't be shown (README.md), so
+  the shop can't record them as scrapped either. The alternative is a quicker plan that may not be
+  the best.
+
 ## Rules that always hold
 Who may see and do what:
 
