@@ -23,3 +23,25 @@ test "a list that's downloaded can be pasted back" {
   part = typed(each("Joist, \"long\"", "=A1", "-1 level", "007"), 6000, "50, 120").to_part("")
   expect read_parts(write_parts([MarkedPart { part, mark: Mark(1) }])) == [part]
 }
+
+// ## Headings
+
+fn joist_under(length: Str, holes: Str) -> Text {
+  "Part name\tProfile\t{length}\t{holes}\tQuantity\nJoist\tIPE200\t6000\t50; 5950\t4"
+}
+
+test "a heading that names anything but mm is quoted, and the sheet is refused" {
+  (length, holes, at_fault) = each(
+    ("Length (in)", "Holes (in)", "Length (in)"),
+    ("Length", "Holes (cm)", "Holes (cm)"),
+    ("Length (mm)", "Holes (from right)", "Holes (from right)"),
+  )
+  expect read_parts(joist_under(length, holes)) fails e
+    and e.message.contains("“{at_fault}”")
+    and e.message.contains("read as mm from the left end")
+}
+
+test "a heading may say mm" {
+  expect read_parts(joist_under("LENGTH [mm]", "Holes mm")).map(it => it.typed())
+    == [typed("Joist", 6000, "50, 5950", 4)]
+}

@@ -90,3 +90,18 @@ test "pasted rows add parts, and replace those that have their names" {
     expect table_rows(tab)[0] == "Joist Changed B1 IPE200 6000 50, 5950 6 9 Take back"
   })
 }
+
+test "a sheet in inches is refused by the dialog, and by the server" {
+  play(() => {
+    plant = new_plant()
+    rows = "Part\tProfile\tLength (in)\tHoles (in)\tQuantity\nJoist\tW12X26\t240\t3; 237\t4"
+    message = "The heading “Length (in)” should be “Length” or “Length (mm)”. Figures are read as mm from the left end, and aren't converted."
+    tab = plant.drafter.open_tab("/jobs/{plant.job}/parts")
+    tab.click("Paste rows")
+    tab.type("Rows", rows)
+    expect tab.is_visible(message) and tab.is_disabled("Save to the draft")
+
+    expect plant.paste(rows) fails e and e.message == message
+    expect plant.parts().is_empty()
+  })
+}
