@@ -1,3 +1,4 @@
+import random
 import ./mark { Mark }
 import ./part { typed }
 
@@ -44,4 +45,52 @@ test "a heading that names anything but mm is quoted, and the sheet is refused" 
 test "a heading may say mm" {
   expect read_parts(joist_under("LENGTH [mm]", "Holes mm")).map(it => it.typed())
     == [typed("Joist", 6000, "50, 5950", 4)]
+}
+
+// Writes a heading's words in any case, with any spaces and brackets around them.
+fn write_heading(column: Str, remark: [Str], edit rng: random.Rng) -> Text {
+  var heading = Text(column)
+  for word in remark {
+    heading.add(["", " ", " (", "[", " [ ", "\u{a0}", ") ("][rng.below(7)])
+    heading.add(word)
+  }
+
+  heading.add(["", " ", ")", "]", " ) "][rng.below(5)])
+  [copy heading, heading.upper_ascii(), heading.lower_ascii()][rng.below(3)]
+}
+
+// Up to three words to follow a column's name. It's often none, or just "mm".
+fn draw_remark(edit rng: random.Rng) -> List<Str> {
+  others: [Str] = [
+    "in",
+    "cm",
+    "m",
+    "ft",
+    "'",
+    "\u{2033}",
+    "мм",
+    "x10",
+    "/",
+    "from right",
+    "c/c",
+    "2",
+  ]
+  List.filled_by([0, 1, 1, 2, 3][rng.below(5)], _ => {
+    if rng.below(2) == 0 { "mm" } else { others[rng.below(others.size)] }
+  })
+}
+
+test "a sheet is read just if its length and holes headings say no more than mm" (seed: u32) {
+  var rng = random.new(seed)
+  for _ in 0..20 {
+    remarks = [draw_remark(edit rng), draw_remark(edit rng)]
+    length = write_heading("Length", remarks[0], edit rng)
+    holes = write_heading("Holes", remarks[1], edit rng)
+    sheet = joist_under(length, holes).replace("\t", ["\t", ","][rng.below(2)])
+    if remarks.all(words => words.join("") is "" | "mm") {
+      expect read_parts(sheet).map(it => it.typed()) == [typed("Joist", 6000, "50, 5950", 4)]
+    } else {
+      expect read_parts(sheet) fails _
+    }
+  }
 }
