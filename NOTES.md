@@ -1,8 +1,6 @@
 # Notes
 
 ## Open questions
-- Should a pasted sheet be refused if its heading names another unit? Only a heading's first word is
-  read, so under "Length (in)", 240 is saved as 240 mm with no warning.
 - Do the plant's angles and channels come in left and right hands? A hole has no face or gauge, so
   the two share a mark, and rework may turn one into the other. The alternative is a face for each
   hole, or a list of profiles that can't be turned.
@@ -41,6 +39,9 @@ Marks and revisions:
 - An issued revision never changes.
 - A checker issues exactly the list that they were looking at. So a draft's version goes up whenever
   its parts are changed or issued, and a draft is never removed.
+
+Pasting:
+- A paste whose length or holes heading names anything but mm saves nothing.
 
 The work to do:
 - Suggested rework never leaves an unwanted hole, or part of one. It gives exactly the wanted
@@ -90,3 +91,6 @@ The shop's counts:
   without being asked, and is warned. Sending one back takes a reason.
 - Pasted rows replace the parts that have their names and add the rest. They never remove a part, and
   if any row is bad, none is saved.
+- A paste's first row is a heading if its cells begin with Part, Profile, Length, Holes and Quantity.
+  Apart from case, spaces, and round or square brackets, the third must then be "Length" or
+  "Length mm", and the fourth "Holes" or "Holes mm". A refusal quotes the first that isn't.

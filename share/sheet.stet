@@ -15,6 +15,11 @@ pub fn read_parts(text: Str) -> List<Part> {
   }
 
   has_header = rows.first() is some(first) and is_header(first)
+  if has_header {
+    check_is_in_mm(rows[0][2], "Length")
+    check_is_in_mm(rows[0][3], "Holes")
+  }
+
   width = if has_header { rows[0].size } else { part_columns.size }
   var parts = Map<Text, Part>()
   for i, cells in rows {
@@ -34,6 +39,19 @@ fn is_header(cells: [Text]) -> Bool {
   }
 
   true
+}
+
+// Any other words could name another unit, or another end to measure from.
+fn check_is_in_mm(heading: Str, column: Str) {
+  var letters = ""
+  for c in heading.chars {
+    if not c.is_space() and c is not '(' | ')' | '[' | ']' { letters.push_char(c) }
+  }
+
+  if letters.equals_no_case_ascii(column) or letters.equals_no_case_ascii("{column}mm") { return }
+  fail BadSheet {
+    message: "The heading “{heading.trim()}” should be “{column}” or “{column} (mm)”. Figures are read as mm from the left end, and aren't converted.",
+  }
 }
 
 fn read_row(number: Int, cells: [Text], width: Int) -> Part {
