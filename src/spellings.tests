@@ -1,5 +1,7 @@
 // How a profile is spelled when it's saved, in a new plant and in one that has hyphens in its
 // marks.
+import calls { Seen }
+import random { Rng }
 import test_tabs
 import server/members
 import server/saved_state
@@ -13,6 +15,7 @@ import ./plant { Plant, new_plant, table_rows }
 import ./roles { Role }
 import ./state { DraftList, Job, database, store_options }
 import ./parts
+import ../share/sheet
 import ./checking
 
 with scenarios, test_tabs
@@ -125,5 +128,106 @@ test "a part in a draft keeps its hyphen until it's saved again" {
     expect shown(mill) == ["IPE-200 New 1", "HE-200B New 2", "IPE200 New 3"]
     mill.change(mill.part("Bar 0").typed())
     expect shown(mill) == ["IPE200 New 1", "HE-200B New 2", "IPE200 New 1"]
+  })
+}
+
+// ## Any spelling, in any plant
+
+// A profile's characters, with what's typed before each of them and after the last.
+data Typing { characters: Text, gaps: List<Text> }
+
+fn draw_typing(edit rng: Rng) -> Typing {
+  characters: Text = ["IPE200", "L21/2", "C1.5", "80X8", ""][rng.below(5)]
+  gaps = List.filled_by(characters.size + 1, _ => {
+    Text(if rng.below(5) > 0 { "" } else { ["-", "-", " ", " - ", "--"][rng.below(5)] })
+  })
+
+  Typing { characters, gaps }
+}
+
+// `write_gap` is told whether the gap is between two digits.
+fn Typing.write(self, write_gap: fn(Str, Bool) -> Text) -> Text {
+  var text = ""
+  for i, gap in @gaps {
+    is_in_number =
+      0 < i < @characters.size and @characters[i - 1].is_digit() and @characters[i].is_digit()
+    if not gap.is_empty() { text.add(write_gap(gap, is_in_number)) }
+    if i < @characters.size { text.add(@characters[i..i + 1]) }
+  }
+
+  text
+}
+
+fn Typing.as_typed(self) -> Text { @write((gap, _) => gap).lower_ascii() }
+
+fn Typing.in_a_new_plant(self) -> Text {
+  @write((_, is_in_number) => if is_in_number { "-" } else { "" })
+}
+
+fn Typing.in_the_earlier_build(self) -> Text {
+  @write((gap, is_in_number) => if gap == " " and is_in_number {
+    "-"
+  } else {
+    gap.replace(" ", "")
+  })
+}
+
+// The spelling that should be saved, or "" if it should be refused. `issued` is in order of mark.
+fn Typing.in_a_plant(self, issued: [Typing]) -> Text {
+  alike = issued.filter(it => it.in_a_new_plant() == @in_a_new_plant())
+  spellings = alike.map(it => it.in_the_earlier_build())
+  if spellings.has(@in_the_earlier_build()) { return @in_the_earlier_build() }
+  if @characters.is_empty() { return "" }
+  copy (spellings.first() else @in_a_new_plant())
+}
+
+// Plays a scene in a plant that has issued a bar in each of some spellings, on the first job.
+fn play_with_drawn_marks(edit rng: Rng, scene: fn([Typing], Plant, Plant, edit Rng)) {
+  drawn = List.filled_by(1 + rng.below(20), _ => draw_typing(edit rng))
+  issued = drawn.filter(it => not it.in_the_earlier_build().is_empty())
+  play_with_earlier_draft(issued.map(it => Profile(it.in_the_earlier_build())), (mill, barn) => {
+    if not issued.is_empty() { mill.issue() }
+    scene(issued, mill, barn, edit rng)
+  })
+}
+
+test "a profile takes the plant's spelling, however it's typed and saved" (seed: u32) {
+  set_time_limit(5m)
+  var rng = random.new(seed)
+  play_with_drawn_marks(edit rng, (issued, _, barn, draws) => {
+    barn.add(typed("Joist", 6000, profile: "HEA160"))
+    for i in 0..30 {
+      typing = draw_typing(edit draws)
+      part = typed(if i % 3 == 0 { "Bar {i}" } else { "Joist" }, 6000, profile: typing.as_typed())
+      row: Text = "Joist,{part.profile},6000,,1"
+      saved: Text = {
+        match i % 3 {
+          0 => barn.add(part)
+          1 => barn.change(part)
+          else => barn.drafter.send(Server.parts.paste(barn.job, row, Seen.of(barn.parts())))
+        }
+
+        barn.part(part.name).shape.profile
+      } catch e {
+        expect e.message.contains("Enter a profile")
+        ""
+      }
+
+      expect saved == typing.in_a_plant(issued)
+    }
+  })
+}
+
+test "saving an issued part again as it's shown changes nothing" (seed: u32) {
+  set_time_limit(5m)
+  var rng = random.new(seed)
+  play_with_drawn_marks(edit rng, (_, mill, _, _) => {
+    issued = mill.drafter.send(Server.parts.list(mill.job))
+    for marked in issued { mill.change(marked.part.typed()) }
+    expect mill.drafter.send(Server.parts.list(mill.job)) == issued
+
+    download = sheet.write_parts(issued)
+    mill.drafter.send(Server.parts.paste(mill.job, download, Seen.of(mill.parts())))
+    expect mill.drafter.send(Server.parts.list(mill.job)) == issued
   })
 }
