@@ -6,8 +6,6 @@
   hole, or a list of profiles that can't be turned.
 - Is 20 mm from a lost hole's center to the cut enough, and can the saw take off as little as 1 mm?
   A hole has no diameter, so one that's over 40 mm wide could leave a notch.
-- Should profiles come from a catalog? IPE-200 and IPE200 are different profiles, so a drafter who
-  retypes one as the other gets a new mark, and a plan that scraps the pieces that were made.
 - Should a record of rework also be stopped if the mark that it becomes has just moved? If a
   workmate has wrongly recorded those pieces as made new, they're now counted under both entries.
   Stopping it would also stop people who are making and reworking the same mark side by side.
@@ -36,6 +34,7 @@ Marks and revisions:
 - A mark is the plant's, so B7 is one shape on every job. Pieces are a job's, and one job's spares
   aren't offered to another.
 - Once issued, a mark never comes to mean a different shape, and is never removed.
+- Saving a part again as it's shown never takes it off its issued mark.
 - An issued revision never changes.
 - A checker issues exactly the list that they were looking at. So a draft's version goes up whenever
   its parts are changed or issued, and a draft is never removed.
@@ -65,8 +64,14 @@ The shop's counts:
   the two ends, and no two are at the same position.
 - A bar is up to 50,000 mm long with up to 100 holes. A part's quantity is up to 9,999, and a job has
   up to 1,000 parts.
-- A profile's case and spacing don't matter, so "ipe 200" is IPE200. It isn't checked against a
+- A profile's case doesn't matter, and a space or a hyphen matters only between two digits, where
+  it's saved as one hyphen. So "ipe 200" and IPE-200 are IPE200, and "L2 1/2" is L2-1/2. There's no
   catalog, so UB203X133X25 and 203X133X25UB are different profiles.
+- Older marks may have other hyphens. A profile that differs from an issued one only by those is
+  saved in the issued spelling. Of several, it takes the one that was typed, hyphens and all, and
+  otherwise the one with the lowest mark. A draft's part isn't respelled until it's saved again.
+- A profile of nothing but hyphens is refused, unless just that one was issued. The paste dialog
+  takes it only on a job that already lists it.
 - A position that could be one hole or two is refused, wherever it is in the list. That's "1,200" or
   "1 200" on a bar of over 1,200 mm, and "62,5" or "62,25" unless it's in a longer run of bare
   commas, as in "30,90,150". A semicolon, or a comma and a space, always separates two holes.

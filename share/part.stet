@@ -1,7 +1,7 @@
 // A row of a parts list, and how one is read from what a drafter types. The page uses this for its
 // previews, and the server for what it saves.
 import unicode
-import ./profile { read_profile }
+import ./profile { IssuedProfiles, none_issued, read_profile }
 import ./shape { Length, Shape, is_ascending, max_holes, max_length }
 
 const max_quantity = 9_999
@@ -33,18 +33,23 @@ pub fn Part.typed(self) -> TypedPart {
 
 pub fn list_positions(positions: [Int]) -> Text { positions.map(at => "{at}").join(", ") }
 
-pub fn TypedPart.to_part(self, id: Str) -> Part {
+pub fn TypedPart.to_part(self, id: Str, issued: IssuedProfiles = none_issued) -> Part {
   name = PartName.of(unicode.trim(@name))
     else fail Problem { field: "name", message: "Name the part, in up to 60 characters." }
-  shape = read_shape(@profile, @length, @holes)
+  shape = read_shape(@profile, @length, @holes, issued)
   quantity = Quantity.of(unicode.trim(@quantity).to_int() else 0)
     else fail Problem { field: "quantity", message: "Enter a quantity from 1 to {max_quantity}." }
 
   Part { id, name, shape, quantity }
 }
 
-pub fn read_shape(typed_profile: Str, typed_length: Str, typed_holes: Str) -> Shape {
-  profile = read_profile(typed_profile)
+pub fn read_shape(
+  typed_profile: Str,
+  typed_length: Str,
+  typed_holes: Str,
+  issued: IssuedProfiles = none_issued,
+) -> Shape {
+  profile = read_profile(typed_profile, issued)
     else fail Problem { field: "profile", message: "Enter a profile such as IPE200 or W12X26." }
   length = Length.of(unicode.trim(typed_length).to_int() else 0) else fail Problem {
     field: "length",

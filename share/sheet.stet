@@ -3,13 +3,14 @@ import csv
 import ./mark { MarkedPart }
 import ./part { Part, TypedPart, list_positions }
 import ./plan { Line }
+import ./profile { IssuedProfiles, none_issued }
 
 const part_columns: List<Text> = ["Part", "Profile", "Length", "Holes", "Quantity"]
 
 pub data BadSheet { message: Text }
 
 // Reads rows that were copied from a spreadsheet, or a CSV file's text. The parts have no ids yet.
-pub fn read_parts(text: Str) -> List<Part> {
+pub fn read_parts(text: Str, issued: IssuedProfiles = none_issued) -> List<Part> {
   rows = csv.rows(text, if text.has('\t') { '\t' } else { ',' }) catch e {
     fail BadSheet { message: "Line {e.line} has a quotation mark that's out of place." }
   }
@@ -24,7 +25,7 @@ pub fn read_parts(text: Str) -> List<Part> {
   var parts = Map<Text, Part>()
   for i, cells in rows {
     if (i == 0 and has_header) or cells.all(cell => cell.is_blank()) { continue }
-    part = read_row(i + 1, cells, width)
+    part = read_row(i + 1, cells, width, issued)
     if parts.has(part.name_key()) { fail bad_row(i + 1, "An earlier row has the same name.") }
     parts[part.name_key()] = part
   }
@@ -54,20 +55,20 @@ fn check_is_in_mm(heading: Str, column: Str) {
   }
 }
 
-fn read_row(number: Int, cells: [Text], width: Int) -> Part {
+fn read_row(number: Int, cells: [Text], width: Int, issued: IssuedProfiles) -> Part {
   if cells.size != width {
     fail bad_row(number, "It should have {width} columns, and has {cells.size}.")
   }
 
   typed = TypedPart {
     name: csv.unescape_formula(cells[0]),
-    profile: cells[1],
+    profile: csv.unescape_formula(cells[1]),
     length: cells[2],
     holes: cells[3],
     quantity: cells[4],
   }
 
-  typed.to_part("") catch problem { fail bad_row(number, problem.message) }
+  typed.to_part("", issued) catch problem { fail bad_row(number, problem.message) }
 }
 
 fn bad_row(number: Int, message: Str) -> BadSheet {

@@ -1,6 +1,7 @@
 // Gives parts their marks.
 import ../share/mark { Mark, MarkedPart, only_matching_parts_share_a_mark }
 import ../share/part { Part }
+import ../share/profile { IssuedProfiles }
 import ../share/shape { Shape }
 import ./state { IssuedMark, State, shape_key }
 
@@ -8,6 +9,11 @@ fn issued_mark(db: State, shape: Shape) -> Mark? {
   claim every mark: Mark { (result == mark) == db.stands_for(mark, shape) }
 
   db.marks.find(it => it.shape, shape_key(shape))?.0
+}
+
+// A part has to be read with these before it's saved, or it could miss its mark.
+pub fn issued_profiles(db: State) -> IssuedProfiles {
+  IssuedProfiles.of(db.marks.all().map(row => row.value().shape.profile))
 }
 
 // For showing a draft. Parts whose shape has never been issued share a placeholder.

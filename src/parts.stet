@@ -20,7 +20,7 @@ export query list(user: User, db: State, job_id: Text) -> List<MarkedPart> {
 
 export mutation add(user: User, edit db: State, edit tx: Tx, job_id: Text, typed: TypedPart) {
   var draft = access.draft(db, user, job_id, :draft)
-  part = read_part(typed, tx.new_id())
+  part = read_part(db, typed, tx.new_id())
   check_name_is_free(draft, part)
   save(edit db, job_id, draft, draft.parts + [part])
 }
@@ -35,7 +35,7 @@ export mutation update(
   draft = access.draft(db, user, job_id, :draft)
   saved = draft.parts.first_where(it => it.id == part_id)
     else fail calls.not_found("Someone has removed that part.")
-  part = read_part(change.over(saved.typed()), part_id)
+  part = read_part(db, change.over(saved.typed()), part_id)
   check_name_is_free(draft, part)
   save(edit db, job_id, draft, draft.parts.map(it => if it.id == part_id { part } else { it }))
   part.typed()
@@ -58,7 +58,10 @@ export mutation paste(
   seen: Seen<List<Part>>,
 ) {
   draft = access.draft(db, user, job_id, :draft)
-  rows = sheet.read_parts(text) catch problem { fail calls.invalid(problem.message) }
+  rows = sheet.read_parts(text, marking.issued_profiles(db)) catch problem {
+    fail calls.invalid(problem.message)
+  }
+
   seen.check_unchanged(draft.parts)
 
   var by_name = Map.of(draft.parts, it => (it.name_key(), it))
@@ -90,8 +93,10 @@ export mutation revert(user: User, edit db: State, job_id: Text, seen: Seen<Part
   save(edit db, job_id, draft, parts)
 }
 
-fn read_part(typed: TypedPart, id: Str) -> Part {
-  typed.to_part(id) catch problem { fail calls.invalid(problem.message, field: problem.field) }
+fn read_part(db: State, typed: TypedPart, id: Str) -> Part {
+  typed.to_part(id, marking.issued_profiles(db)) catch problem {
+    fail calls.invalid(problem.message, field: problem.field)
+  }
 }
 
 fn check_name_is_free(draft: DraftList, part: Part) {

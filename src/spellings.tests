@@ -131,6 +131,17 @@ test "a part in a draft keeps its hyphen until it's saved again" {
   })
 }
 
+test "a profile of just a hyphen can be pasted again if it was issued" {
+  play_with_earlier_draft(["-"], (mill, _) => {
+    mill.issue()
+    tab = mill.drafter.open_tab("/jobs/{mill.job}/parts")
+    tab.click("Paste rows")
+    tab.type("Rows", "Bar 0,-,6000,,2")
+    tab.click("Save to the draft")
+    expect table_rows(tab) == ["Bar 0 B1 - 6000 2"]
+  })
+}
+
 // ## Any spelling, in any plant
 
 // A profile's characters, with what's typed before each of them and after the last.

@@ -2,18 +2,22 @@
 import calls
 import widgets/dialog
 import ../../share/part { Part }
+import ../../share/profile { IssuedProfiles }
 import ../../share/sheet
 import ../../src/parts
 
 type Reading = rows(List<Part>) | refused(Text)
 
-fn read_text(text: Str) -> Reading {
-  :rows(sheet.read_parts(text) catch problem { return :refused(problem.message) })
+// Only the server knows all of the plant's spellings. The list's own are enough to let its rows be
+// pasted back, even if an old profile is nothing but hyphens.
+fn read_text(text: Str, listed: [Part]) -> Reading {
+  issued = IssuedProfiles.of(listed.map(part => part.shape.profile))
+  :rows(sheet.read_parts(text, issued) catch problem { return :refused(problem.message) })
 }
 
 pub view PasteDialog(job: Text, listed: List<Part>, on.close) {
   var text = ""
-  live reading = read_text(@text)
+  live reading = read_text(@text, listed)
   live rows: List<Part> = if @reading is :rows(found) { found } else { [] }
   live names = Set.of(listed.map(part => part.name_key()))
   live replaced = @rows.count(row => @names.has(row.name_key()))
