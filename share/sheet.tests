@@ -36,6 +36,7 @@ test "a heading that names anything but mm is quoted, and the sheet is refused" 
     ("Length (in)", "Holes (in)", "Length (in)"),
     ("Length", "Holes (cm)", "Holes (cm)"),
     ("Length (mm)", "Holes (from right)", "Holes (from right)"),
+    (`Length (")`, "Holes", `Length (")`),
   )
   expect read_parts(joist_under(length, holes)) fails e
     and e.message.contains("“{at_fault}”")
@@ -93,4 +94,27 @@ test "a sheet is read just if its length and holes headings say no more than mm"
       expect read_parts(sheet) fails _
     }
   }
+}
+
+// ## Quotation marks
+
+fn pipe(name: Str, length: Int, quantity: Int) -> TypedPart {
+  typed(name, length, quantity: quantity, profile: "CHS60X4")
+}
+
+test "an inch mark in a name is an ordinary character" {
+  rows = `Pipe 6" long|CHS60X4|152||2` + "\n" + `Pipe 8" long|CHS60X4|203||3`
+  parts = read_parts(rows.replace("|", each("\t", ",")))
+  expect parts.map(it => it.typed()) == [pipe(`Pipe 6" long`, 152, 2), pipe(`Pipe 8" long`, 203, 3)]
+  expect read_parts(write_parts(parts.map(part => MarkedPart { part, mark: Mark(1) }))) == parts
+}
+
+test "a cell that begins with a quotation mark has to be properly quoted" {
+  separator = each("\t", ",")
+  expect read_parts(`"Pipe 6"" long"|CHS60X4|152||2`.replace("|", separator)).map(it => it.typed())
+    == [pipe(`Pipe 6" long`, 152, 2)]
+
+  bad = each(`"Pipe|CHS60X4|152||2`, `"Pipe" 6|CHS60X4|152||2`, `"Pipe 6" long"|CHS60X4|152||2`)
+  expect read_parts(bad.replace("|", separator)) fails e
+    and e.message == "Line 1 has a quotation mark that's out of place."
 }

@@ -105,3 +105,16 @@ test "a sheet in inches is refused by the dialog, and by the server" {
     expect plant.parts().is_empty()
   })
 }
+
+test "names with inch marks can be pasted" {
+  play(() => {
+    plant = new_plant()
+    tab = plant.drafter.open_tab("/jobs/{plant.job}/parts")
+    tab.click("Paste rows")
+    tab.type("Rows", "Pipe 6\" long\tCHS60X4\t152\t\t2\nPipe 8\" long\tCHS60X4\t203\t\t3")
+    expect tab.is_visible("This adds 2 parts and replaces 0.")
+    tab.click("Save to the draft")
+    expect table_rows(tab)
+      == [`Pipe 6" long New 1 CHS60X4 152 2`, `Pipe 8" long New 2 CHS60X4 203 3`]
+  })
+}
