@@ -118,3 +118,28 @@ test "a cell that begins with a quotation mark has to be properly quoted" {
   expect read_parts(bad.replace("|", separator)) fails e
     and e.message == "Line 1 has a quotation mark that's out of place."
 }
+
+test "any name is read as it was written, in quotes or bare wherever it can be" (seed: u32) {
+  var rng = random.new(seed)
+  for separator in ["\t", ","] {
+    pieces: [Str] = [`"`, `"`, `"`, " ", "6", "é", ",", "\n", separator]
+    var sheet = Text(["", "\u{feff}"][rng.below(2)]), names = List<Text>()
+    for number in 0..(1 + rng.below(4)) {
+      var name_pieces = List.filled_by(rng.below(6), _ => Text(pieces[rng.below(pieces.size)]))
+      name_pieces.insert(rng.below(name_pieces.size + 1), "Pipe{number}")
+      name = name_pieces.join("")
+      needs_quotes = name.starts_with(`"`) or name.contains(separator) or name.has('\n')
+      cell: Text = if needs_quotes or rng.below(4) == 0 {
+        `"` + name.replace(`"`, `""`) + `"`
+      } else {
+        name
+      }
+
+      sheet.add(cell + `|CHS60X4|152|"50, 100"|2`.replace("|", separator))
+      sheet.add(["\n", "\r\n"][rng.below(2)])
+      names.push(name.trim())
+    }
+
+    expect read_parts(sheet).map(it => Text(it.name)) == names
+  }
+}
