@@ -99,3 +99,5 @@ The shop's counts:
 - A paste's first row is a heading if its cells begin with Part, Profile, Length, Holes and Quantity.
   Apart from case, spaces, and round or square brackets, the third must then be "Length" or
   "Length mm", and the fourth "Holes" or "Holes mm". A refusal quotes the first that isn't.
+- In a pasted cell that doesn't begin with a quotation mark, one is an ordinary character, even if
+  only a space comes before it. A cell that begins with one has to be quoted as in CSV.

@@ -11,7 +11,8 @@ pub data BadSheet { message: Text }
 
 // Reads rows that were copied from a spreadsheet, or a CSV file's text. The parts have no ids yet.
 pub fn read_parts(text: Str, issued: IssuedProfiles = none_issued) -> List<Part> {
-  rows = csv.rows(text, if text.has('\t') { '\t' } else { ',' }) catch e {
+  separator: csv.Separator = if text.has('\t') { '\t' } else { ',' }
+  rows = csv.rows(quote_inch_marks(text, separator), separator) catch e {
     fail BadSheet { message: "Line {e.line} has a quotation mark that's out of place." }
   }
 
@@ -31,6 +32,33 @@ pub fn read_parts(text: Str, issued: IssuedProfiles = none_issued) -> List<Part>
   }
 
   parts.values()
+}
+
+// A quotation mark is an ordinary character in a cell that doesn't begin with one, so this quotes
+// such cells for the reader. `csv.repair` wouldn't if there's only a space before the mark.
+fn quote_inch_marks(text: Str, separator: csv.Separator) -> Text {
+  var quoted = "", cell = "", is_in_quotes = false
+  for c in (text.strip_prefix("\u{feff}") else text).chars {
+    if not is_in_quotes and (c == Char(separator) or c is '\r' | '\n') {
+      add_cell(edit quoted, cell)
+      quoted.push_char(c)
+      cell.clear()
+    } else {
+      cell.push_char(c)
+      if c == '"' and cell.starts_with(`"`) { is_in_quotes = not is_in_quotes }
+    }
+  }
+
+  add_cell(edit quoted, cell)
+  quoted
+}
+
+fn add_cell(edit sheet: Text, cell: Str) {
+  if cell.has('"') and not cell.starts_with(`"`) {
+    sheet.add(`"` + cell.replace(`"`, `""`) + `"`)
+  } else {
+    sheet.add(cell)
+  }
 }
 
 fn is_header(cells: [Text]) -> Bool {
