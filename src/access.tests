@@ -3,6 +3,7 @@ import server/scenarios { anonymous }
 import server/two_worlds
 import ../share/changes { PartChange }
 import ../share/part { typed }
+import ../share/work { Operation }
 import ./account { joined, signed_in }
 import ./main { play }
 import ./people { invited }
@@ -10,6 +11,7 @@ import ./plant { Plant, issued_plant }
 import ./parts
 import ./jobs
 import ./marks
+import ./shop
 
 // This finds each export by itself, and fails if a role can use one that it should be refused. The
 // whole plant works on the same jobs, so those are listed as shared.
@@ -56,6 +58,30 @@ test "the shop can't tell what's in a draft" with scenarios {
     for outsider in [copy plant.worker, anonymous()] {
       _ = outsider.post_call(Server.parts.revert(plant.job, calls.Seen.of(guess)))
     }
+  })
+}
+
+// The first test has to find its own way to record each kind of work, and only leaves a note if it
+// can't. This one fails.
+test "a shop worker can record each kind of work, and a drafter or a checker can't" with scenarios {
+  (operation, counts) = each(
+    (Operation.made, [4, 0]),
+    (Operation.reworked(Mark(2)), [2, 1]),
+    (Operation.scrapped, [2, 0]),
+  )
+  play(() => {
+    plant = issued_plant()
+    plant.record(1, :made, 3)
+    plant.shorten_joists()
+
+    recording = Server.shop.record(plant.seen_pile(1), operation, 1)
+    for person in [copy plant.drafter, copy plant.checker] {
+      expect person.send(recording) fails e and e.kind is :forbidden
+    }
+
+    expect plant.counts() == [3, 0]
+    plant.worker.send(recording)
+    expect plant.counts() == counts
   })
 }
 
