@@ -111,9 +111,13 @@ fn set_up_users(name: Str) -> Customer {
   (leaver, leaver_id) = invited("left-{name}", :drafter)
 
   plant = Plant { drafter, checker, worker, job: leaver.send(Server.jobs.add("{name}'s barn")) }
+
+  // A record can't be sent twice, so the test has to make up a rework of its own. For that it needs
+  // a mark to rework into on the first list, and dozens of pieces on hand.
   plant.add(typed("Joist", 6000))
+  plant.add(typed("Stub", 3000))
   plant.issue()
-  plant.record(1, :made, 3)
+  plant.record(1, :made, 900)
   plant.record(1, :scrapped, 1)
   plant.shorten_joists()
   plant.record(1, :reworked(Mark(2)), 1)
