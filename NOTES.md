@@ -1,18 +1,7 @@
 # Notes
 
 ## Open questions
-- Do the plant's angles and channels come in left and right hands? A hole has no face or gauge, so
-  the two share a mark, and rework may turn one into the other. The alternative is a face for each
-  hole, or a list of profiles that can't be turned.
-- Is 20 mm from a lost hole's center to the cut enough, and can the saw take off as little as 1 mm?
-  A hole has no diameter, so one that's over 40 mm wide could leave a notch.
-- Should a record of rework also be stopped if the mark that it becomes has just moved? If a
-  workmate has wrongly recorded those pieces as made new, they're now counted under both entries.
-  Stopping it would also stop people who are making and reworking the same mark side by side.
-- Can a job have thousands of marks that were made, left the list, and were never reworked or
-  scrapped? Nothing limits those, and with enough of them its plan can't be shown (README.md), so
-  the shop can't record them as scrapped either. The alternative is a quicker plan that may not be
-  the best.
+None.
 
 ## Rules that always hold
 Who may see and do what:
@@ -87,6 +76,7 @@ The shop's counts:
   their record is refused once, so that they can look before they send it again. That's so even if
   the count has come back to what they saw. For rework, it goes by the mark that's being reworked.
 - An entry can be undone by any shop worker, while the pieces that it added are still on hand.
+- A cut may take off as little as 1 mm.
 - A piece is reworked into one piece at most, and its offcuts aren't tracked.
 - Of the plans that keep the needed pieces, the app picks by the most pieces saved, then the least
   new steel, and then the fewest cuts and holes in rework. One millimeter of new steel outweighs any
