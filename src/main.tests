@@ -7,11 +7,17 @@ pub fn play(scene: fn()) { scenarios.run(main, settings: scene_settings(), scene
 
 // Runs `prepare` on the server's disk before it first starts.
 pub fn play_after(prepare: concurrent fn() -> u8, scene: fn()) {
-  scenarios.run(main, autostart: false, settings: scene_settings(), other_programs: _ => prepare(), () => {
-    expect scenarios.run_command(scene_settings().join(" "), program: "prepare").exit_code == 0
-    scenarios.start([])
-    scene()
-  })
+  scenarios.run(
+    main,
+    autostart: false,
+    settings: scene_settings(),
+    other_programs: _ => prepare(),
+    () => {
+      expect scenarios.run_command(scene_settings().join(" "), program: "prepare").exit_code == 0
+      scenarios.start([])
+      scene()
+    },
+  )
 }
 
 // Put any settings that the server needs here, as in "LIMIT=5".
