@@ -9,7 +9,7 @@ Who may see and do what:
 | | Sees | Does |
 |-|-|-|
 | A visitor, or someone who has joined and has no role yet | Nothing of the plant's | Nothing |
-| Shop worker | Issued lists, marks, the work to do and the shop's log, but never a draft | Records pieces as made, reworked or scrapped, and undoes such a record |
+| Shop worker | Issued lists, marks, the work to do and the shop's log, but never a draft | Records pieces as made, reworked, cut into several or scrapped, and undoes such a record |
 | Drafter | All that, and drafts | Adds and renames jobs, changes parts, and asks for a check |
 | Checker | The same as a drafter | Issues a list, or sends it back |
 | Admin | Everything, and email addresses | All of the above, and gives out roles |
@@ -35,17 +35,26 @@ The work to do:
 - Suggested rework never leaves an unwanted hole, or part of one. It gives exactly the wanted
   profile, length and holes, by cutting and drilling alone.
 - A hole that's cut away has its center at least 20 mm beyond the cut.
+- A bar gives up to 100 pieces, each lying either way round, and at least 5 mm apart for the saw.
+  Each is exactly its mark: every old hole is one of that piece's own, or has its center at least
+  20 mm beyond that piece's ends, even if a neighbor uses it.
 - Every piece on hand is kept, reworked or scrapped, and every piece that's needed is kept, reworked
   or made new. None is counted twice.
-- A piece that's still needed as it is stays as it is.
+- A piece that's still needed as it is stays as it is, and the plan cuts none that isn't needed.
 - No other plan that gets one piece from each would scrap fewer, or make fewer new.
 - No other plan that keeps the needed pieces, and gets at most one piece from each, calls for less
   new steel. That's the total length, in mm, of the pieces to make new.
+- No piece is made new that could be cut from one of the job's spare bars, either beside the pieces
+  that are planned there, or in place of some whose lengths add up to less. The bar's other pieces
+  stay where they lie for that.
+- A bar that gives one piece takes its fewest cuts and holes.
+- The same list and counts always give the same plan, in the checker's preview too.
 
 The shop's counts:
 - A count is what the shop's log adds up to, and is never below zero.
 - A log entry names who made it, and is never changed or removed. A mistake is undone by a further
   entry, and only once.
+- A record or an undo moves all of its counts or none.
 - Nothing is counted twice because a reply was lost, or because two people recorded it at once.
 
 ## Other rules that a user would notice
@@ -74,14 +83,28 @@ The shop's counts:
   even if the plan doesn't call for it. The plan then says what to do with any extra pieces.
 - If a worker's screen has missed a revision, or any record or undo that moved the mark's pieces,
   their record is refused once, so that they can look before they send it again. That's so even if
-  the count has come back to what they saw. For rework, it goes by the mark that's being reworked.
-- An entry can be undone by any shop worker, while the pieces that it added are still on hand.
+  the count has come back to what they saw. For rework, it goes by the mark that's being reworked,
+  and for a cutting, by the bar's.
+- A cutting is one log entry, for any number of the bars on hand. Other records are of up to 9,999.
+- A worker can leave pieces out of a cutting, so long as one remains. They're left out for every bar
+  in that record, so bars that turned out differently are recorded separately.
+- The page offers the plan's cuttings. The server takes any that can be cut, and that gives only
+  other marks that the job has been issued.
+- An entry can be undone by any shop worker, while all the pieces that it added are still on hand.
+  A refusal names the first mark that has too few.
 - A cut may take off as little as 1 mm.
-- A piece is reworked into one piece at most, and its offcuts aren't tracked.
-- Of the plans that keep the needed pieces, the app picks by the most pieces saved, then the least
-  new steel, and then the fewest cuts and holes in rework. One millimeter of new steel outweighs any
-  number of cuts and holes, and a tie that remains may go either way. The checker's preview, the
-  shop's screen and its download all follow this order.
+- Offcuts aren't tracked.
+- The plan first takes one piece from each spare bar that it can. It picks by the most bars saved,
+  then the least new steel, and then the fewest cuts and holes in rework. One millimeter of new
+  steel outweighs any number of cuts and holes. A tie that remains goes by the shapes, and never by
+  their marks or their order on the list.
+- Pieces that would still be made new are then cut from the rest of those bars, longest first. On a
+  bar with no holes, they lie 5 mm apart from the left end.
+- Bars of one mark that give the same pieces are cut alike, and shown once with their number. Such a
+  bar lies as its mark is drawn. Where a piece begins and ends is measured from the uncut bar's left
+  end, and where to drill it from that piece's left end as it lies.
+- In the totals, "Rework", "shorten" and "drill" count bars, and the pieces that they give are
+  counted too. In the download, "To rework" counts bars, and "From rework" counts pieces.
 - A drafter can ask for a check, and a further change takes that back. A checker can issue a list
   without being asked, and is warned. Sending one back takes a reason.
 - Pasted rows replace the parts that have their names and add the rest. They never remove a part, and
