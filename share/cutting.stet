@@ -12,6 +12,13 @@ pub const max_pieces = 100
 // `start` is measured from the uncut bar's left end.
 pub data Piece { mark: Mark, start: Int, is_turned: Bool }
 
+// What this many bars give, such as "4 × B2, 2 × B3".
+pub fn describe(pieces: [Piece], bars: Int) -> Text {
+  var totals = Map<Mark, Int>()
+  for piece in pieces { totals.get_or_insert(piece.mark, 0) += bars }
+  totals.map((mark, count) => "{count} × {mark.label()}").join(", ")
+}
+
 // A piece, with its shape the way round that it lies in the bar.
 pub data Placed { start: Int, shape: Shape }
 

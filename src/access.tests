@@ -7,7 +7,7 @@ import ../share/work { Operation }
 import ./account { joined, signed_in }
 import ./main { play }
 import ./people { invited }
-import ./plant { Plant, issued_plant }
+import ./plant { Plant, cut_into, issued_plant }
 import ./parts
 import ./jobs
 import ./marks
@@ -68,6 +68,7 @@ test "a shop worker can record each kind of work, and a drafter or a checker can
     (Operation.made, [4, 0]),
     (Operation.reworked(Mark(2)), [2, 1]),
     (Operation.scrapped, [2, 0]),
+    (cut_into([(2, 0)]), [2, 1]),
   )
   play(() => {
     plant = issued_plant()
@@ -121,6 +122,7 @@ fn set_up_users(name: Str) -> Customer {
   plant.record(1, :scrapped, 1)
   plant.shorten_joists()
   plant.record(1, :reworked(Mark(2)), 1)
+  plant.record(1, cut_into([(2, 0)]), 1)
   plant.add(typed("{name}'s post", 3000))
   _ = worker.send(Server.marks.one(1))
   Customer {

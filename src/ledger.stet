@@ -4,11 +4,11 @@ part of state
 // An entry that `undoes` another repeats its work, and has the opposite effect on the counts.
 pub data Entry { job_id: Text, work: Work, undoes: Text? = none, worker_id: Text, at: Moment }
 
-pub fn Entry.adds_to(self) -> Mark? {
+pub fn Entry.adds_to(self) -> List<Mark> {
   if @undoes is none { @work.adds_to() } else { @work.takes_from() }
 }
 
-pub fn Entry.takes_from(self) -> Mark? {
+pub fn Entry.takes_from(self) -> List<Mark> {
   if @undoes is none { @work.takes_from() } else { @work.adds_to() }
 }
 
@@ -16,10 +16,13 @@ pub spec fn Entry.gain(self, mark: Mark) -> Int {
   if @undoes is none { @work.gain(mark) } else { -@work.gain(mark) }
 }
 
-// The store adds up the log by `adds_to` and `takes_from`, so this says what that comes to.
+// The pieces of a mark that an entry adds to a job's stock, and those that it takes.
+spec fn Entry.added(self, mark: Mark) -> Int { @adds_to().count(it => it == mark) * @work.count }
+pub fn Entry.taken(self, mark: Mark) -> Int { @takes_from().count(it => it == mark) * @work.count }
+
+// The log is added up by `added` and `taken`, so this says what that comes to.
 pub proof fn an_entry_moves_the_right_counts(entry: Entry, mark: Mark) {
-  claim entry.gain(mark)
-    == (Int(entry.adds_to() == mark) - Int(entry.takes_from() == mark)) * entry.work.count
+  claim entry.gain(mark) == entry.added(mark) - entry.taken(mark)
 }
 
 pub data EntryIndexes { undoes: store.Index<Text> }
@@ -75,12 +78,12 @@ pub fn State.add_entry(edit self, id: Str, entry: Entry) {
   claim counts_moved(old self, self, entry.job_id, mark => entry.gain(mark))
 
   (job_id, count) = (entry.job_id, entry.work.count)
-  if entry.takes_from() is some(mark) {
+  for mark in entry.takes_from() {
     stock = @stock.get((job_id, mark)) else Stock {}
     @stock.put((job_id, mark), Stock { ..stock, taken: stock.taken + count })
   }
 
-  if entry.adds_to() is some(mark) {
+  for mark in entry.adds_to() {
     stock = @stock.get((job_id, mark)) else Stock {}
     @stock.put((job_id, mark), Stock { ..stock, added: stock.added + count })
   }
@@ -99,23 +102,46 @@ fn undos_match(before: State, after: State) -> Bool {
   })
 }
 
+// One entry can move several marks, which the store's own `totals_match` can't add up.
 fn counts_follow_log(before: State, after: State) -> Bool {
-  side_follows_log(before, after, entry => entry.adds_to(), stock => stock.added)
-    and side_follows_log(before, after, entry => entry.takes_from(), stock => stock.taken)
+  var unexplained = Map<(Text, Mark), Moves>()
+  _ = after.stock.all_changes(before.stock, (key, old_stock, new_stock) => {
+    (was, now) = (old_stock else Stock {}, new_stock else Stock {})
+    unexplained[key] = Moves { added: now.added - was.added, taken: now.taken - was.taken }
+    true
+  })
+
+  _ = after.log.all_changes(before.log, (_, old_entry, new_entry) => {
+    if old_entry is some(entry) { add_moves(edit unexplained, entry, entry.work.count) }
+    if new_entry is some(entry) { add_moves(edit unexplained, entry, -entry.work.count) }
+    true
+  })
+
+  unexplained.all((_, moves) => moves == Moves {})
 }
 
-inline fn side_follows_log(
-  before: State,
-  after: State,
-  mark_of: readonly fn(Entry) -> Mark?,
-  total: fn(Stock) -> Int,
-) -> Bool {
-  after.log.totals_match(
-    before.log,
-    key: entry => (entry.job_id, mark_of(entry) else entry.work.mark),
-    amount: entry => if mark_of(entry) is none { 0 } else { entry.work.count },
-    totals: after.stock,
-    totals_before: before.stock,
-    total: total,
-  )
+data Moves { added: Int = 0, taken: Int = 0 }
+
+fn add_moves(edit totals: Map<(Text, Mark), Moves>, entry: Entry, count: Int) {
+  for mark in entry.adds_to() {
+    totals.get_or_insert((entry.job_id, mark), Moves {}).added += count
+  }
+
+  for mark in entry.takes_from() {
+    totals.get_or_insert((entry.job_id, mark), Moves {}).taken += count
+  }
+}
+
+// Whether what a job has gained and lost of each mark has moved by just as much as its log says.
+spec fn stock_follows_log(before: State, after: State) -> Bool {
+  every id: Text {
+    every mark: Mark {
+      was = before.stock.row((id, mark)) else Stock {}
+      now = after.stock.row((id, mark)) else Stock {}
+      after.log.sum_change(before.log, it => if it.job_id == id { it.added(mark) } else { 0 })
+          == now.added - was.added
+        and after.log.sum_change(before.log, it => if it.job_id == id { it.taken(mark) } else { 0 })
+          == now.taken - was.taken
+    }
+  }
 }

@@ -3,9 +3,10 @@ import calls { Edit, Seen }
 import test_tabs { BrowserTab, css }
 import server/scenarios { TestClient }
 import ../share/changes { Change }
+import ../share/cutting { Piece }
 import ../share/mark { Mark }
-import ../share/part { Part, Quantity, TypedPart, typed }
-import ../share/work { Operation }
+import ../share/part { Part, TypedPart, typed }
+import ../share/work { Count, Operation }
 import ./checking { Version }
 import ./jobs
 import ./parts
@@ -44,6 +45,33 @@ pub fn revised_plant() -> Plant {
   plant.add(typed("Edge joist", 6000, "50, 5950"))
   plant.add(typed("Loft joist", 5800, "50, 5750", quantity: 3))
   plant
+}
+
+// The shop has made all of these beams, as B1, and the draft now has other parts in their place.
+pub fn split_plant(beams: TypedPart, wanted: [TypedPart]) -> Plant {
+  plant = new_plant()
+  plant.add(beams)
+  plant.issue()
+  plant.record(1, :made, plant.part(beams.name).quantity)
+  plant.remove(beams.name)
+  for part in wanted { plant.add(part) }
+  plant
+}
+
+// A plain 12000 (B1) is on hand, and a 7000 (B2), a 4000 (B3) and two 1500 (B4) have been issued.
+pub fn mixed_plant() -> Plant {
+  plant = split_plant(typed("Beam", 12_000), [
+    typed("Long", 7000),
+    typed("Middle", 4000),
+    typed("Short", 1500, quantity: 2),
+  ])
+  plant.issue()
+  plant
+}
+
+// Takes each piece's mark and start.
+pub fn cut_into(pieces: [(Int, Int)]) -> Operation {
+  :cut(pieces.map(((mark, start)) => Piece { mark: Mark(mark), start, is_turned: false }))
 }
 
 // Issues a revision in which the joists are B2.
@@ -99,8 +127,13 @@ pub fn Plant.seen_pile(self, mark: Int) -> Seen<Pile> {
   Seen.of(worklist.piles.first_where(it => it.mark == Mark(mark)) else empty)
 }
 
-pub fn Plant.record(self, mark: Int, operation: Operation, count: Quantity) {
+pub fn Plant.record(self, mark: Int, operation: Operation, count: Count) {
   @worker.send(Server.shop.record(@seen_pile(mark), operation, count))
+}
+
+pub fn Plant.undo(self, from_newest: Size) {
+  entries = @worker.send(Server.shop.log(@job, none)).items
+  @worker.send(Server.shop.undo(@job, entries[from_newest].id))
 }
 
 // How many of each of the job's marks are on hand.

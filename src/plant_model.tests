@@ -10,7 +10,7 @@ import ./checking { Version }
 import ./jobs
 import ./main { play }
 import ./marks
-import ./plant { Plant, issued_plant, new_plant }
+import ./plant { Plant, cut_into, issued_plant, new_plant }
 import ./revisions
 import ./shop
 
@@ -19,12 +19,19 @@ table Bar | length: Int | holes: Str | turned_holes: Str | profile: Str {
   short   | 5800        | "50, 300"  | "5500, 5750"      | "IPE200"
   stub    | 3000        | ""         | ""                | "IPE200"
   post    | 3000        | ""         | ""                | "HEA160"
+  block   | 1000        | ""         | ""                | "IPE200"
 }
 
 table can_become(from: Bar, into: Bar) -> Bool {
-  :long  | :short or :stub => true
-  :short | :stub           => true
-  _      | _               => false
+  :long  | :short or :stub or :block => true
+  :short | :stub or :block           => true
+  :stub  | :block                    => true
+  _      | _                         => false
+}
+
+// Whether a bar gives these pieces, laid 5 mm apart from 320 mm along it, which clears any holes.
+fn can_give(from: Bar, pieces: [Bar]) -> Bool {
+  pieces.all(it => can_become(from, it)) and 315 + pieces.sum(it => it.length + 5) <= from.length
 }
 
 // A part that's removed and added again is another part, so each has a serial number.
@@ -105,7 +112,18 @@ fn ModelJob.record(edit self, register: [Bar], edit rng: Rng) {
   (bar, into) = (Bar.all[rng.below(Bar.all.size)], Bar.all[rng.below(Bar.all.size)])
   count: Quantity = 1 + rng.below(3)
   var operation = Operation.made, gains: List<(Bar, Int)> = [(bar, count)]
-  if rng.below(if can_become(bar, into) { 2 } else { 8 }) == 0 {
+  var is_sound = true
+  if rng.below(if can_become(bar, :block) { 2 } else { 8 }) == 0 {
+    pieces =
+      [if rng.below(3) == 0 { into } else { Bar.block }] + List.filled(rng.below(3), Bar.block)
+    operation = cut_into(List.filled_by(pieces.size, i => {
+      (Int(mark_of(register, pieces[i])), 320 + pieces[..i].sum(it => it.length + 5))
+    }))
+
+    gains = [(bar, -count)] + pieces.map(it => (it, Int(count)))
+    is_sound = can_give(bar, pieces)
+  } else if rng.below(if can_become(bar, into) { 2 } else { 8 }) == 0 {
+    is_sound = can_become(bar, into)
     operation = :reworked(mark_of(register, into))
     gains = [(bar, -count), (into, count)]
   } else if rng.below(4) == 0 {
@@ -113,7 +131,7 @@ fn ModelJob.record(edit self, register: [Bar], edit rng: Rng) {
     gains = [(bar, -count)]
   }
 
-  is_possible = @can_enter(gains) and (operation is not :reworked(_) or can_become(bar, into))
+  is_possible = @can_enter(gains) and is_sound
   seen = @plant.seen_pile(Int(mark_of(register, bar)))
   status = @plant.worker.post_call(Server.shop.record(seen, operation, count)).status()
   expect status == if is_possible { 200 } else { 400 }
@@ -137,7 +155,10 @@ fn ModelJob.undo(edit self, edit rng: Rng) {
 }
 
 fn ModelJob.can_enter(self, gains: [(Bar, Int)]) -> Bool {
-  gains.all(((bar, gain)) => @on_hand.get(bar) is some(count) and count + gain >= 0)
+  gains.all(((bar, _)) => {
+    @on_hand.get(bar) is some(count)
+      and count + gains.sum(it => if it.0 == bar { it.1 } else { 0 }) >= 0
+  })
 }
 
 fn ModelJob.enter(edit self, take entry: Logged) {
@@ -219,14 +240,18 @@ fn workmate_acts(plant: Plant, edit rng: Rng) -> List<Mark> {
     return if reply.status() == 200 { marks_in(entry.work.mark, entry.work.operation) } else { [] }
   }
 
-  (mark, operation) =
-    (1 + rng.below(2), [Operation.made, :scrapped, :reworked(Mark(2))][rng.below(3)])
+  operations = [Operation.made, :scrapped, :reworked(Mark(2)), cut_into([(2, 0)])]
+  (mark, operation) = (1 + rng.below(2), operations[rng.below(4)])
   reply = plant.worker.post_call(Server.shop.record(plant.seen_pile(mark), operation, 1))
   if reply.status() == 200 { marks_in(Mark(mark), operation) } else { [] }
 }
 
 fn marks_in(mark: Mark, operation: Operation) -> List<Mark> {
-  if operation is :reworked(into) { [mark, into] } else { [mark] }
+  match operation {
+    :reworked(into) => [mark, into]
+    :cut(pieces) => [mark] + pieces.map(it => it.mark)
+    else => [mark]
+  }
 }
 
 test "a record is refused just if the screen has missed work on its mark" (seed: u32)

@@ -1,11 +1,12 @@
 // What the shop has to do for a job, and its record of what it has done.
 import calls { Seen }
 import server/backend { Tx, User }
+import ../share/cutting { Piece }
 import ../share/mark { Mark }
 import ../share/part { Quantity }
 import ../share/plan { Plan }
 import ../share/rework
-import ../share/work { Operation, Work }
+import ../share/work { Count, Operation, Work }
 import ./access
 import ./account
 import ./state { Entry, State, counts_moved }
@@ -56,7 +57,7 @@ export mutation record(
   edit tx: Tx,
   seen: Seen<Pile>,
   operation: Operation,
-  count: Quantity,
+  count: Count,
 ) {
   spec done = Work { mark: seen.value.mark, operation, count }
   claim if succeeds {
@@ -66,10 +67,22 @@ export mutation record(
   // Nothing is recorded from a screen that has missed any work on the mark, or a revision.
   claim if succeeds { seen.value.is_current(old db) }
 
+  claim if succeeds and operation is :cut(pieces) {
+    cutting.is_sound((old db).shape_of(done.mark), placed(old db, pieces)) and every it in pieces {
+      it.mark != done.mark and (old db).stock.row((seen.value.job_id, it.mark)) is not none
+    }
+  }
+
   Pile { job_id, mark, .. } = seen.value
   _ = access.job(db, user, job_id, :record)
   check_is_on_job(db, job_id, mark)
   if operation is :reworked(into) { check_can_rework(db, job_id, mark, into) }
+  if operation is :cut(pieces) {
+    check_can_cut(db, job_id, mark, pieces)
+  } else if Quantity.of(count) is none {
+    fail calls.invalid("Enter a number from 1 to 9999.")
+  }
+
   check_is_current(db, seen)
 
   work = Work { mark, operation, count }
@@ -99,8 +112,8 @@ export mutation undo(user: User, edit db: State, edit tx: Tx, job_id: Text, entr
 }
 
 fn enter(edit db: State, id: Str, entry: Entry) {
-  if entry.takes_from() is some(mark) {
-    (on_hand, count) = (db.on_hand(entry.job_id, mark), entry.work.count)
+  for mark in entry.takes_from() {
+    (on_hand, count) = (db.on_hand(entry.job_id, mark), entry.taken(mark))
     if on_hand < count {
       fail calls.invalid("That takes {count} of {mark.label()}, but the shop has {on_hand}.")
     }
@@ -120,6 +133,18 @@ fn check_can_rework(db: State, job_id: Str, from: Mark, into: Mark) {
   if from == into or rework.find(db.shape_of(from), db.shape_of(into)) is none {
     fail calls.invalid("{from.label()} can't be cut and drilled into {into.label()}.")
   }
+}
+
+fn check_can_cut(db: State, job_id: Str, from: Mark, pieces: [Piece]) {
+  for piece in pieces { check_is_on_job(db, job_id, piece.mark) }
+  if pieces.any(it => it.mark == from)
+      or not cutting.can_cut(db.shape_of(from), placed(db, pieces)) {
+    fail calls.invalid("{from.label()} can't be cut into those pieces.")
+  }
+}
+
+fn placed(db: State, pieces: [Piece]) -> List<cutting.Placed> {
+  pieces.map(it => it.placed(db.shape_of(it.mark)))
 }
 
 fn check_is_current(db: State, seen: Seen<Pile>) {

@@ -1,17 +1,13 @@
 import tasks
 import server/scenarios
+import ../share/cutting { Piece }
 import ../share/part { typed }
 import ./main { play }
-import ./plant { Plant, issued_plant }
+import ./plant { Plant, cut_into, issued_plant, mixed_plant, split_plant }
 import ./jobs
 import ./revisions
 
 with scenarios
-
-fn undo_entry(plant: Plant, from_newest: Size) {
-  entries = plant.worker.send(Server.shop.log(plant.job, none)).items
-  plant.worker.send(Server.shop.undo(plant.job, entries[from_newest].id))
-}
 
 test "pieces that were cut to an earlier revision can still be recorded, and then reworked" {
   play(() => {
@@ -89,13 +85,13 @@ test "a mistake is undone once, and only while its pieces are on hand" {
     plant.record(1, :made, 4)
     plant.shorten_joists()
     plant.record(1, :reworked(Mark(2)), 3)
-    expect undo_entry(plant, 1) fails e and e.message == "That takes 4 of B1, but the shop has 1."
+    expect plant.undo(1) fails e and e.message == "That takes 4 of B1, but the shop has 1."
 
-    undo_entry(plant, 0)
+    plant.undo(0)
     expect plant.counts() == [4, 0]
-    expect undo_entry(plant, 0) fails e and e.message.starts_with("An undo can't be undone.")
-    expect undo_entry(plant, 1) fails e and e.message == "That has already been undone."
-    undo_entry(plant, 2)
+    expect plant.undo(0) fails e and e.message.starts_with("An undo can't be undone.")
+    expect plant.undo(1) fails e and e.message == "That has already been undone."
+    plant.undo(2)
     expect plant.counts() == [0, 0]
   })
 }
@@ -133,8 +129,7 @@ test "only the shop records or undoes work" {
     for person in [copy plant.drafter, copy plant.checker] {
       impostor = Plant { ..plant, worker: person }
       expect impostor.record(1, :made, 1) fails e and e.kind is :forbidden
-      expect undo_entry(impostor, 0) fails e
-        and e.message == "Only a shop worker can record pieces."
+      expect impostor.undo(0) fails e and e.message == "Only a shop worker can record pieces."
     }
   })
 }
@@ -149,5 +144,149 @@ test "jobs that share a mark keep their own pieces, logs and revisions" {
     expect barn.counts() == [0] and depot.counts() == [5]
     expect barn.worker.send(Server.shop.log(barn.job, none)).items.is_empty()
     expect barn.worker.send(Server.revisions.list(barn.job)).size == 1
+  })
+}
+
+// ## Cuttings
+
+fn logged(plant: Plant) -> List<Text> {
+  plant.worker.send(Server.shop.log(plant.job, none)).items.map(it => it.work.describe())
+}
+
+test "a cutting that couldn't have been done is refused" {
+  play(() => {
+    plant = mixed_plant()
+    impossible = [
+      cut_into([(2, 0), (3, 7004)]),
+      cut_into([(2, 0), (3, 8001)]),
+      cut_into([(2, -1)]),
+      cut_into([(1, 0)]),
+      cut_into([]),
+    ]
+    for operation in impossible {
+      expect plant.record(1, operation, 1) fails e
+        and e.message == "B1 can't be cut into those pieces."
+    }
+
+    expect plant.record(1, cut_into([(2, 0), (3, 7005)]), 2) fails e
+      and e.message == "That takes 2 of B1, but the shop has 1."
+
+    // B5 is the plant's, but another job's.
+    depot = Plant { ..plant, job: plant.drafter.send(Server.jobs.add("Depot")) }
+    depot.add(typed("Stub", 300))
+    depot.issue()
+    for mark in [5, 6, -1] {
+      expect plant.record(1, cut_into([(2, 0), (mark, 7005)]), 1) fails e
+        and e.message.contains("never been issued")
+    }
+
+    for person in [copy plant.drafter, copy plant.checker] {
+      expect Plant { ..plant, worker: person }.record(1, cut_into([(2, 0), (3, 7005)]), 1) fails e
+        and e.kind is :forbidden
+    }
+
+    expect plant.counts() == [1, 0, 0, 0] and logged(plant) == ["Made 1 × B1"]
+  })
+}
+
+test "a cutting that isn't the plan's is taken, with its pieces in any order" {
+  play(() => {
+    plant = mixed_plant()
+    plant.record(1, cut_into([(4, 10_500), (3, 1), (4, 5000)]), 1)
+    expect plant.counts() == [0, 0, 1, 2]
+    expect logged(plant)[0] == "Cut 1 × B1 into 2 × B4, 1 × B3"
+  })
+}
+
+test "the server goes by which way round each piece lies" {
+  play(() => {
+    plant = split_plant(typed("Beam", 12_000, "50, 11950"), [typed("Half", 5990, "50")])
+    plant.issue()
+    expect plant.record(1, cut_into([(2, 0), (2, 6010)]), 1) fails e and e.kind is :invalid
+    plant.record(
+      1,
+      :cut([
+        Piece { mark: Mark(2), start: 0, is_turned: false },
+        Piece { mark: Mark(2), start: 6010, is_turned: true },
+      ]),
+      1,
+    )
+    expect plant.counts() == [0, 2]
+  })
+}
+
+test "a cutting is undone whole, and only while all of its pieces are on hand" {
+  play(() => {
+    plant = mixed_plant()
+    plant.record(1, cut_into([(2, 0), (3, 7005)]), 1)
+    plant.record(3, :scrapped, 1)
+    expect plant.undo(1) fails e and e.message == "That takes 1 of B3, but the shop has 0."
+    expect plant.counts() == [0, 1, 0, 0]
+
+    plant.undo(0)
+    plant.undo(2)
+    expect plant.counts() == [1, 0, 0, 0]
+
+    plant.record(1, cut_into([(2, 0)]), 1)
+    entries = logged(plant)
+    scenarios.kill()
+    scenarios.start([])
+    expect plant.counts() == [0, 1, 0, 0] and logged(plant) == entries
+    expect plant.worker.send(Server.shop.worklist(plant.job)).plan.lines.map(it => it.make)
+      == [0, 0, 1, 2]
+  })
+}
+
+test "an undo needs every piece of a mark that a bar gave twice" {
+  play(() => {
+    plant = mixed_plant()
+    plant.record(1, cut_into([(4, 0), (4, 1505)]), 1)
+    plant.record(4, :scrapped, 1)
+    expect plant.undo(1) fails e and e.message == "That takes 2 of B4, but the shop has 1."
+  })
+}
+
+test "a cutting can be of more bars than any other record" {
+  play(() => {
+    plant = split_plant(typed("Beam", 12_000, quantity: 9999), [typed("Half", 5900)])
+    plant.issue()
+    plant.record(1, :made, 2)
+    for operation in [Operation.made, :scrapped, :reworked(Mark(2))] {
+      expect plant.record(1, operation, 10_000) fails e
+        and e.message == "Enter a number from 1 to 9999."
+    }
+
+    halves = cut_into([(2, 0), (2, 5905)])
+    expect plant.record(1, halves, Int.max_value()) fails e and e.kind is :invalid
+    plant.record(1, halves, 10_001)
+    expect plant.counts() == [0, 20_002]
+    plant.undo(0)
+    expect plant.counts() == [10_001, 0]
+  })
+}
+
+test "of three workers who record the same cutting at once, one gets through" {
+  play(() => {
+    plant = split_plant(typed("Beam", 12_000, quantity: 4), [typed("Half", 5900)])
+    plant.issue()
+    recording = Server.shop.record(plant.seen_pile(1), cut_into([(2, 0), (2, 5905)]), 1)
+    simulate(only: [], () => {
+      replies = tasks.map_index(3, _ => plant.worker.post_call(recording))
+      expect replies.count(reply => reply.contains("Someone has just recorded B1")) == 2
+    })
+
+    expect plant.counts() == [3, 2]
+  })
+}
+
+test "a cutting moves all of its counts or none, even if the server crashes or its disk fails" {
+  play(() => {
+    plant = mixed_plant()
+    same_call = plant.worker.with_header("idempotency-key", "one-beam")
+    recording = Server.shop.record(plant.seen_pile(1), cut_into([(2, 0), (3, 7005)]), 1)
+    _ = simulate(() => same_call.post_call(recording))
+    expect plant.counts() is [1, 0, 0, 0] | [0, 1, 1, 0]
+    same_call.send(recording)
+    expect plant.counts() == [0, 1, 1, 0]
   })
 }

@@ -9,7 +9,6 @@ import server/scenarios
 import ../share/part { Part, typed }
 import ../share/profile { Profile }
 import ../share/shape { bar }
-import ./jobs
 import ./main { play, play_after }
 import ./plant { Plant, new_plant, table_rows }
 import ./roles { Role }

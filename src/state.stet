@@ -183,6 +183,9 @@ pub State is saved_state.Stored {
       proved require every job_id: Text { after.follows(before, job_id) }
       proved require only_issues_drafts(before, after)
 
+      // `invariants` guards this too, and refuses to start on counts that break it.
+      proved require stock_follows_log(before, after)
+
       // shop.record goes by the turnover to tell whether a screen has missed any work.
       proved require turnover_shows_moves(before, after)
     }
@@ -210,9 +213,7 @@ pub State is saved_state.Stored {
 
     checks.guard_rule("no two parts of a revision have the same id", ids_differ)
 
-    kept_counts =
-      checks.keeps_rule("a count is what the log adds up to", counts_follow_log(before, after))
-    proved require kept_counts
+    checks.guard_rule("a count is what the log adds up to", counts_follow_log(before, after))
 
     in_own_log = log.all_changes(before.log, ((job_id, _), _, row) => {
       entry = row else return true

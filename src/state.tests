@@ -1,5 +1,6 @@
 // These tests break each rule on purpose. The mutations never do, so nothing else would notice if a
 // rule were weakened or removed.
+import ../share/cutting { Piece }
 import ../share/part { Quantity }
 import ../share/shape { bar }
 
@@ -131,6 +132,26 @@ test "a count is what the log adds up to" {
   wrong = each(Stock { added: 4 }, Stock { added: 3, taken: 1 })
   expect who_may(db => db.stock.put(("barn", Mark(1)), wrong)) == []
   expect who_may(db => db.log.put(("barn", "2"), joists_made(1))) == []
+}
+
+test "that holds for each mark of a cutting" {
+  pieces = [2, 3, 2].map(mark => Piece { mark: Mark(mark), start: 0, is_turned: false })
+  entry = Entry {
+    ..joists_made(2),
+    work: Work { mark: Mark(1), operation: :cut(pieces), count: 2 },
+  }
+
+  (mark, stock, is_right) = each(
+    (2, Stock { added: 4 }, true),
+    (2, Stock { added: 2 }, false),
+    (3, Stock {}, false),
+    (1, Stock { added: 3 }, false),
+    (4, Stock { added: 1 }, false),
+  )
+  expect is_right == is_allowed(:shop, db => {
+    db.add_entry("2", entry)
+    db.stock.put(("barn", Mark(mark)), stock)
+  })
 }
 
 test "an entry is in its own job's log" {

@@ -68,6 +68,7 @@ view OperationIcon(operation: Operation) {
   match operation {
     :made => <Icon class="figure make" name={icons.hammer}/>
     :reworked(_) => <Icon class="figure rework" name={icons.drill}/>
+    :cut(_) => <Icon class="figure rework" name={icons.scissors}/>
     :scrapped => <Icon class="figure scrap" name={icons.trash_2}/>
   }
 }

@@ -90,6 +90,7 @@ fn planned_count(plan: Plan, line: Line, operation: Operation) -> Int {
       .filter(it => it.from.mark == line.design.mark and it.to.mark == into)
       .sum(it => it.count)
     :scrapped => line.scrap
+    :cut(_) => 0
   }
 }
 
@@ -98,6 +99,7 @@ fn title(operation: Operation) -> Text {
     :made => "Made new"
     :reworked(into) => "Reworked into {into.label()}"
     :scrapped => "Scrapped"
+    :cut(_) => "Cut into pieces"
   }
 }
 
@@ -105,4 +107,5 @@ table question(operation: Operation) -> Str {
   :made        => "How many more have you made from new steel?"
   :reworked(_) => "How many have you reworked?"
   :scrapped    => "How many have you scrapped?"
+  :cut(_)      => "How many bars have you cut this way?"
 }

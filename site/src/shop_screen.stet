@@ -1,6 +1,7 @@
 // What the shop has to do to meet a job's latest revision.
 import browser
 import icons { Icon }
+import ../../share/cutting
 import ../../share/mark { Mark }
 import ../../share/plan { Line }
 import ../../share/sheet
@@ -87,6 +88,7 @@ view RecordButton(mark: Mark, operation: Operation, on.open: (Mark, Operation)) 
     :made => "made"
     :reworked(into) => "reworked into {into.label()}"
     :scrapped => "scrapped"
+    :cut(pieces) => "cut into {cutting.describe(pieces, bars: 1)}"
   }
 
   <button aria-label="Record {mark.label()} {@done}" on.click={on.open((mark, operation))}>
