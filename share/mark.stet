@@ -11,6 +11,9 @@ pub fn Mark.placeholder(number: Int) -> Mark { Mark(-number) }
 
 pub fn Mark.is_issued(self) -> Bool { Int(self) > 0 }
 
+// A key for sorting, by which placeholders come last, as they will once they're issued.
+pub fn Mark.order(self) -> (Bool, Int) { (not @is_issued(), Int(self).abs()) }
+
 // What's written on the steel, such as B12.
 pub fn Mark.label(self) -> Text {
   if @is_issued() { "B{Int(self)}" } else { "New {-Int(self)}" }

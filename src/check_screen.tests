@@ -1,8 +1,9 @@
 import test_tabs { css }
 import server/scenarios { wait }
 import ../share/part { typed }
+import ./jobs
 import ./main { play }
-import ./plant { issued_plant, revised_plant, table_rows }
+import ./plant { Plant, issued_plant, revised_plant, split_plant, table_rows }
 
 with scenarios, test_tabs
 
@@ -29,6 +30,23 @@ test "a checker sees each change and what it would cost, and then issues the lis
     expect tab.texts(css(".batch h3")) == ["5 × B1 into B4", "2 × B3 into B6"]
     tab.click("Check and issue")
     expect tab.is_visible("The draft has no changes to issue.")
+  })
+}
+
+test "a tie goes the same way for the shop as in the preview, though another job had the marks" {
+  play(() => {
+    (near, far) = (typed("Near", 5000, "100"), typed("Far", 5000, "200"))
+    plant = split_plant(typed("Beam", 6000), [far, near])
+    depot = Plant { ..plant, job: plant.drafter.send(Server.jobs.add("Depot")) }
+    depot.add(near)
+    depot.add(far)
+    depot.issue()
+
+    tab = plant.checker.open_tab("/jobs/{plant.job}/check")
+    previewed = tab.texts(css(".batch"))
+    tab.click("Issue to the shop")
+    tab.click("Issue")
+    expect previewed.size == 1 and tab.texts(css(".batch")) == previewed
   })
 }
 

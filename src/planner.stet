@@ -24,8 +24,8 @@ pub fn plan(tallies: [Tally]) -> Plan {
       and line.keep == min(tally.needed, tally.on_hand)
   }
 
-  spares = tallies.filter(tally => tally.spare() > 0)
-  gaps = tallies.filter(tally => tally.missing() > 0)
+  spares = longest_first(tallies.filter(tally => tally.spare() > 0))
+  gaps = longest_first(tallies.filter(tally => tally.missing() > 0))
   var batches = List<Batch>()
   for (pairing, count) in best_pairings(spares, gaps) {
     invariant every batch in batches {
@@ -43,12 +43,21 @@ pub fn plan(tallies: [Tally]) -> Plan {
     batches.push(Batch { from, to, count, steps })
   }
 
+  batches.sort_by(batch => (batch.from.mark.order(), batch.to.mark.order()))
   lines = tallies.map(tally => line_for(tally, batches))
   prove every tally in tallies {
     any line in lines { line.design == tally.design }
   }
 
   Plan { lines, batches }
+}
+
+// This order settles the plan's ties. It goes by shapes alone, since issuing a list gives it marks
+// and reorders its tallies, and the shop has to get the plan that the checker saw.
+fn longest_first(tallies: [Tally]) -> List<Tally> {
+  tallies.sorted_by(
+    it => (-it.design.shape.length, it.design.shape.profile[..], it.design.shape.holes[..])
+  )
 }
 
 // Whether each batch turns one line's shape into another's, with the least work, and the lines

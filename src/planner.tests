@@ -1,7 +1,7 @@
 import random
 import ../share/rework { Sketch, fewest_operations }
 import ../share/shape { Shape, bar, max_holes, max_length }
-import ./state { max_parts }
+import ./state { max_parts, shape_key }
 
 fn tally(mark: Int, shape: Shape, needed: Size = 0, on_hand: Size = 0) -> Tally {
   Tally { design: Design { mark: Mark(mark), shape }, needed, on_hand }
@@ -319,6 +319,24 @@ test "no exchange of pieces improves a plan for up to 60 marks" (seed: u32) {
   var rng = random.new(seed)
   (mark_count, most_pieces) = (10 + rng.below(51), [1, 5, 9999][rng.below(3)])
   expect_no_better_plan(tangled_job(edit rng, mark_count, most_pieces), edit rng)
+}
+
+// Gives each of the plan's reworks by its shapes, in an order that doesn't depend on marks.
+fn without_marks(planned: Plan) -> List<Text> {
+  planned.batches
+    .map(it => Text("{it.count} of {shape_key(it.from.shape)} to {shape_key(it.to.shape)}"))
+    .sorted()
+}
+
+test "a plan doesn't depend on the shapes' marks, or on their order" (seed: u32) {
+  var rng = random.new(seed)
+  marks = Map
+    .of(tangled_job(edit rng, 12, most_pieces: 3), it => (shape_key(it.design.shape), it))
+    .values()
+  var others = copy marks
+  rng.shuffle(edit others)
+  for i in 0..others.size { others[i].design.mark = Mark.placeholder(i + 1) }
+  expect without_marks(plan(others)) == without_marks(plan(marks))
 }
 
 test "a millimeter is saved by passing pieces along a chain of any length" {
