@@ -1,9 +1,11 @@
 import random
+import ../share/part { list_positions }
 import ../share/rework { Sketch, fewest_operations }
 import ../share/shape { Shape, bar, max_holes, max_length }
+import ./nesting { split_job }
 import ./state { max_parts, shape_key }
 
-fn tally(mark: Int, shape: Shape, needed: Size = 0, on_hand: Size = 0) -> Tally {
+pub fn tally(mark: Int, shape: Shape, needed: Size = 0, on_hand: Size = 0) -> Tally {
   Tally { design: Design { mark: Mark(mark), shape }, needed, on_hand }
 }
 
@@ -11,11 +13,11 @@ fn moves(planned: Plan) -> List<Text> {
   planned.batches.map(batch => "{batch.count} {batch.from.mark.label()} to {batch.to.mark.label()}")
 }
 
-fn new_steel(planned: Plan) -> Int {
+pub fn new_steel(planned: Plan) -> Int {
   planned.lines.sum(line => line.make * line.design.shape.length)
 }
 
-expect plan([]) == Plan { lines: [], batches: [] }
+expect plan([]) == Plan { lines: [], batches: [], cuttings: [] }
 
 test "pieces are kept first, then reworked, and only then scrapped or made" {
   planned = plan([
@@ -63,7 +65,7 @@ fn beams_and_stubs(made: Size) -> (List<Text>, Int) {
 
 test "long beams become stubs only once no long beam is missing" {
   expect beams_and_stubs(10) == (["10 B1 to B2"], 3000)
-  expect beams_and_stubs(12) == (["10 B1 to B2", "2 B1 to B3"], 2400)
+  expect beams_and_stubs(12) == (["10 B1 to B2"], 0)  // The other two give all ten stubs.
   expect beams_and_stubs(4) == (["4 B1 to B2"], 73_800)
 }
 
@@ -93,10 +95,10 @@ test "with too few pieces to go round, the shortest bar is the one that's made n
     tally(2, bar(4000), on_hand: 1),
     tally(3, bar(5000, [100, 200, 300]), needed: 1),
     tally(4, bar(3500, [100, 200]), needed: 1),
-    tally(5, bar(500), needed: 1),
+    tally(5, bar(1000), needed: 1),
   ])
 
-  expect moves(planned) == ["1 B1 to B3", "1 B2 to B4"] and new_steel(planned) == 500
+  expect moves(planned) == ["1 B1 to B3", "1 B2 to B4"] and new_steel(planned) == 1000
 }
 
 test "steel isn't saved by leaving an unwanted hole" {
@@ -153,8 +155,9 @@ fn each_piece(tallies: [Tally], count: fn(Tally) -> Size) -> List<Shape> {
 fn spare_pieces(mark: Tally) -> Size { mark.on_hand - min(mark.on_hand, mark.needed) }
 fn missing_pieces(mark: Tally) -> Size { mark.needed - min(mark.on_hand, mark.needed) }
 
+// src/nesting.tests shows that cutting several pieces from a bar only improves on this plan.
 fn expect_best_plan(tallies: [Tally]) {
-  planned = plan(tallies)
+  planned = plan(tallies, pieces_per_bar: 1)
   chosen = Outcome {
     scrapped: planned.lines.sum(line => line.scrap),
     steel: new_steel(planned),
@@ -321,18 +324,30 @@ test "no exchange of pieces improves a plan for up to 60 marks" (seed: u32) {
   expect_no_better_plan(tangled_job(edit rng, mark_count, most_pieces), edit rng)
 }
 
-// Gives each of the plan's reworks by its shapes, in an order that doesn't depend on marks.
+// Gives each of the plan's reworks and cuttings by its shapes, in an order that doesn't depend on
+// marks.
 fn without_marks(planned: Plan) -> List<Text> {
-  planned.batches
-    .map(it => Text("{it.count} of {shape_key(it.from.shape)} to {shape_key(it.to.shape)}"))
-    .sorted()
+  var work = planned.batches.map(
+    it => Text("{it.count} of {shape_key(it.from.shape)} to {shape_key(it.to.shape)}")
+  )
+  for it in planned.cuttings {
+    pieces = it.placed(planned.shapes())
+      .map(piece => "{piece.start} to {piece.end()}: {list_positions(piece.shape.holes)}")
+    work.push("{it.count} of {shape_key(it.from.shape)} to {pieces.join("; ")}")
+  }
+
+  work.sorted()
 }
 
 test "a plan doesn't depend on the shapes' marks, or on their order" (seed: u32) {
   var rng = random.new(seed)
-  marks = Map
-    .of(tangled_job(edit rng, 12, most_pieces: 3), it => (shape_key(it.design.shape), it))
-    .values()
+  job = if rng.below(2) == 0 {
+    tangled_job(edit rng, 12, most_pieces: 3)
+  } else {
+    split_job(edit rng)
+  }
+
+  marks = Map.of(job, it => (shape_key(it.design.shape), it)).values()
   var others = copy marks
   rng.shuffle(edit others)
   for i in 0..others.size { others[i].design.mark = Mark.placeholder(i + 1) }

@@ -71,6 +71,7 @@ pub spec fn is_plan_for(plan: Plan, db: State, job_id: Str, parts: [MarkedPart])
       ) and line.keep == min(line.needed, line.on_hand)
     })
     and planner.has_sound_batches(plan)
+    and planner.has_sound_cuttings(plan)
 }
 
 spec fn is_on_job(mark: Mark, db: State, job_id: Str, parts: [MarkedPart]) -> Bool {
