@@ -29,7 +29,9 @@ pub data Plan { lines: List<Line>, batches: List<Batch>, cuttings: List<Cutting>
 pub type Shapes = Map<Mark, Shape>
 
 pub fn Plan.shapes(self) -> Shapes {
-  claim every mark, shape in result { any line in @lines { line.design == Design { mark, shape } } }
+  claim every mark, shape in result {
+    any line in @lines { line.design == Design { mark, shape } }
+  }
 
   Map.of(@lines, line => (line.design.mark, line.design.shape))
 }

@@ -13,7 +13,7 @@ test "after a revision, the shop sees what to keep, rework, scrap and make" {
     tab = plant.worker.open_tab("/jobs/{plant.job}")
     expect tab.texts(css(".totals div")) == [
       "Keep 1 of 15 needed",
-      "Rework 7 shorten 5, drill 7",
+      "Rework 7 bars give 7 pieces shorten 5, drill 7",
       "Scrap 3 9.0 m of steel",
       "Make new 7 30.2 m of steel",
     ]
@@ -47,7 +47,7 @@ test "the checker, the shop and its download all have the beams shortened and th
     plant.add(typed("Stub", 300, "50", quantity: 10))
     totals: List<Text> = [
       "Keep 0 of 20 needed",
-      "Rework 10 shorten 10, drill 10",
+      "Rework 10 bars give 10 pieces shorten 10, drill 10",
       "Scrap 0 0.0 m of steel",
       "Make new 10 3.0 m of steel",
     ]

@@ -1,6 +1,8 @@
 svg { display: block; overflow: visible; direction: ltr }
 .thumbnail { width: 11rem }
 .drawing { width: calc(100% - 2rem); max-width: 46rem; margin-inline: auto }
+.scroller { width: 100%; padding-inline: 1rem; overflow-x: auto }
+.scroller .drawing { width: 100% }
 
 .steel { fill: light-dark(#d5dde6, #3a4654); stroke: light-dark(#5b6b7d, #93a3b5) }
 .flange { stroke: light-dark(#5b6b7d, #93a3b5); stroke-width: 0.6 }
@@ -10,6 +12,7 @@ svg { display: block; overflow: visible; direction: ltr }
 
 text { fill: var(--foreground); font-size: 12px; font-variant-numeric: tabular-nums; text-anchor: middle }
 .length { font-size: 13px; font-weight: 600 }
+.label { font-weight: 700 }
 .upright { writing-mode: vertical-rl; text-anchor: start }
 
 .offcut rect { fill: color-mix(in srgb, var(--scrap) 18%, transparent); stroke: var(--scrap); stroke-dasharray: 3 2 }

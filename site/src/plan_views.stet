@@ -1,14 +1,20 @@
 // The pieces of a plan, as the shop sees them and as a checker previews them.
+import ../../share/cutting { Placed }
 import ../../share/part { list_positions }
-import ../../share/plan { Batch, Line, Plan }
+import ../../share/plan { Batch, Cutting, Line, Plan, Shapes }
 import ../../share/rework { Rework }
 import ../../share/shape { Shape }
-import ./drawing { ReworkDrawing, Thumbnail, describe }
+import ./drawing { CuttingDrawing, ReworkDrawing, Thumbnail, describe }
 import ./mark_tag { MarkTag }
 
 pub view Totals(plan: Plan) {
+  live shapes = plan.shapes()
+  live bars = plan.lines.sum(it => it.rework_out)
+  live pieces = plan.lines.sum(it => it.rework_in)
   live shortened = plan.batches.filter(it => it.steps.cuts() > 0).sum(it => it.count)
+    + plan.cuttings.sum(it => it.count)
   live drilled = plan.batches.filter(it => not it.steps.drill.is_empty()).sum(it => it.count)
+    + plan.cuttings.filter(it => needs_drilling(it, @shapes)).sum(it => it.count)
 
   <dl class="totals">
     <div class="keep">
@@ -18,7 +24,10 @@ pub view Totals(plan: Plan) {
     </div>
     <div class="rework">
       <dt>"Rework"</dt>
-      <dd>"{plan.batches.sum(it => it.count)}"</dd>
+      <dd>"{@bars}"</dd>
+      <dd>
+        "{if @bars == 1 { "bar gives" } else { "bars give" }} {@pieces.with_noun("piece", "pieces")}"
+      </dd>
       <dd>"shorten {@shortened}, drill {@drilled}"</dd>
     </div>
     <div class="scrap">
@@ -34,13 +43,23 @@ pub view Totals(plan: Plan) {
   </dl>
 }
 
+fn needs_drilling(planned: Cutting, shapes: Shapes) -> Bool {
+  planned.placed(shapes).any(piece => not piece.drill(planned.from.shape).is_empty())
+}
+
 fn steel(millimeters: Int) -> Text { "{(F64(millimeters) / 1000.0).to_fixed(1)} m of steel" }
 
-pub view ReworkSection(plan: Plan, buttons: view(Batch)) {
-  if plan.batches.is_empty() { return }
+pub view ReworkSection(plan: Plan, buttons: view(Batch), cutting_buttons: view(Cutting)) {
+  live shapes = plan.shapes()
+
+  if plan.batches.is_empty() and plan.cuttings.is_empty() { return }
   <section>
     <h2>"Shorten and drill"</h2>
     <div class="batches">
+      for planned in plan.cuttings
+          key (planned.from.mark, cutting.describe(planned.pieces, bars: 1)) {
+        <CuttingCard planned={planned} shapes={@shapes}>cutting_buttons(planned)</CuttingCard>
+      }
       for batch in plan.batches key (batch.from.mark, batch.to.mark) {
         <article class="card stack batch">
           <header class="row">
@@ -62,6 +81,53 @@ pub view ReworkSection(plan: Plan, buttons: view(Batch)) {
   </section>
 }
 
+view CuttingCard(planned: Cutting, shapes: Shapes, children: view()) {
+  live bar = planned.from.shape
+
+  <article class="card stack batch">
+    <header class="row">
+      <hgroup>
+        <h3>
+          "{planned.count} × "
+          <MarkTag mark={planned.from.mark}/>
+          " into {planned.pieces.size} pieces{if planned.count > 1 { " each" } else { "" }}"
+        </h3>
+        <p>"{@bar.profile}, now {@bar.length} mm long"</p>
+      </hgroup>
+      <div class="end">children()</div>
+    </header>
+    <CuttingDrawing cutting={planned} shapes={shapes}/>
+    <ol class="steps">
+      <li>
+        if @bar.holes.is_empty() {
+          "Lay it either way round."
+        } else {
+          {how_to_lay(@bar, is_turned: false)}
+        }
+        " Measure every cut from the uncut bar's left end."
+      </li>
+      for i, piece in planned.placed(shapes) key i {
+        <li>
+          <MarkTag mark={planned.pieces[i].mark}/>
+          " {piece_in_words(piece, planned.pieces[i].is_turned, @bar)}"
+        </li>
+      }
+      <li>"Check each piece's length, and mark it."</li>
+    </ol>
+  </article>
+}
+
+fn piece_in_words(piece: Placed, is_turned: Bool, bar: Shape) -> Text {
+  turned = if is_turned { ", turned end for end" } else { "" }
+  var words: Text = "from {piece.start} to {piece.end()} mm{turned}, {piece.shape.length} mm long."
+  drill = piece.drill(bar)
+  if not drill.is_empty() {
+    words.add(" Drill at {list_positions(drill)} mm from this piece's left end as it lies.")
+  }
+
+  words
+}
+
 pub view Instructions(batch: Batch) {
   <ReworkDrawing piece={batch.from.shape} steps={batch.steps} wanted={batch.to.shape}/>
   <ol class="steps">
@@ -72,13 +138,7 @@ pub view Instructions(batch: Batch) {
 
 fn in_words(piece: Shape, steps: Rework) -> List<Text> {
   var words = List<Text>()
-  if not piece.holes.is_empty() {
-    lay = if steps.is_turned { "Turn it end for end, and lay" } else { "Lay" }
-    holes = if piece.holes.size == 1 { "hole" } else { "holes" }
-    positions = list_positions(steps.laid(piece).holes)
-    words.push("{lay} it with its {holes} at {positions} mm from the left end.")
-  }
-
+  if not piece.holes.is_empty() { words.push(how_to_lay(steps.laid(piece), steps.is_turned)) }
   if steps.cut_left > 0 { words.push("Cut {steps.cut_left} mm off the left end.") }
   if steps.cut_right > 0 { words.push("Cut {steps.cut_right} mm off the right end.") }
   if not steps.drill.is_empty() {
@@ -87,6 +147,12 @@ fn in_words(piece: Shape, steps: Rework) -> List<Text> {
   }
 
   words
+}
+
+fn how_to_lay(laid: Shape, is_turned: Bool) -> Text {
+  lay = if is_turned { "Turn it end for end, and lay" } else { "Lay" }
+  holes = if laid.holes.size == 1 { "hole" } else { "holes" }
+  "{lay} it with its {holes} at {list_positions(laid.holes)} mm from the left end."
 }
 
 pub view ScrapSection(plan: Plan, buttons: view(Line)) {
