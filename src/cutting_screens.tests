@@ -1,9 +1,10 @@
 // Bars that give several pieces, on the checker's screen and the shop's.
 import test_tabs { BrowserTab, css }
-import server/scenarios
+import server/scenarios { kill, start, wait }
 import ../share/part { typed }
 import ./main { play }
-import ./plant { Plant, mixed_plant, split_plant }
+import ./people { invited }
+import ./plant { Plant, cut_into, mixed_plant, split_plant }
 
 with scenarios, test_tabs
 
@@ -99,5 +100,94 @@ test "bars that give one piece are shown beside those that give several, and the
     expect tab.texts(css(".batch h3")) == ["2 × B1 into 5 pieces each", "10 × B1 into B2"]
     expect tab.texts(css(".totals .rework"))
       == ["Rework 12 bars give 20 pieces shorten 12, drill 12"]
+  })
+}
+
+// ## Recording
+
+fn save(tab: BrowserTab, count: Int) {
+  tab.type(css("input.count"), "{count}")
+  tab.click("Save")
+}
+
+fn log_of(plant: Plant) -> List<Text> {
+  plant.worker.open_tab("/jobs/{plant.job}/log").texts(css(".log p"))
+}
+
+test "three bars are recorded in one go, and a workmate who still sees four is refused" {
+  play(() => {
+    plant = halved_plant()
+    plant.issue()
+    expect plant.drafter.open_tab("/jobs/{plant.job}").count(css(".batch button")) == 0
+    (tab, workmate) = (shop_tab(plant), invited("sue", :shop).0.open_tab("/jobs/{plant.job}"))
+    workmate.click("Record B1 cut into 2 × B2")
+    workmate.set_network(:offline)
+
+    tab.click("Record B1 cut into 2 × B2")
+    expect tab.is_visible("The plan calls for 4.")
+    save(tab, 5)
+    expect tab.is_visible("That takes 5 of B1, but the shop has 4.")
+    save(tab, 0)
+    expect tab.is_visible("Enter a number of 1 or more.")
+    save(tab, 3)
+    expect tab.is_visible("Cut 3 × B1 into 6 × B2") and plant.counts() == [1, 6]
+    expect tab.texts(css(".batch h3")) == ["1 × B1 into 2 pieces"]
+    expect tab.texts(css(".steps li")) == steps_for_halves("B2")
+
+    save(workmate, 1)
+    workmate.set_network(:ok)
+    wait(45s)
+    expect workmate.has_text(css("dialog.roomy"), "Someone has just recorded B1")
+    expect plant.counts() == [1, 6] and log_of(plant) == ["Cut 3 × B1 into 6 × B2", "Made 4 × B1"]
+  })
+}
+
+test "a cutting is recorded, undone, and recorded again without a spoiled piece" {
+  play(() => {
+    plant = mixed_plant()
+    tab = shop_tab(plant)
+    tab.click("Record B1 cut into 1 × B2, 1 × B3")
+    save(tab, 1)
+    plant.record(3, :scrapped, 1)
+
+    tab.click("Shop log")
+    tab.click("Undo: Cut 1 × B1 into 1 × B2, 1 × B3")
+    tab.click("Undo it")
+    expect tab.has_text(css("body"), "That takes 1 of B3, but the shop has 0.")
+    expect plant.counts() == [0, 1, 0, 0]
+    for entry in ["Scrapped 1 × B3", "Cut 1 × B1 into 1 × B2, 1 × B3"] {
+      wait(1s)
+      tab.click("Undo: {entry}")
+      tab.click("Undo it")
+    }
+
+    expect plant.counts() == [1, 0, 0, 0]
+
+    tab.click("Shop work")
+    tab.click("Record B1 cut into 1 × B2, 1 × B3")
+    tab.click("B3 from 7005 to 11005 mm")
+    tab.click("B2 from 0 to 7000 mm")
+    expect tab.is_disabled("Save")
+    tab.click("B2 from 0 to 7000 mm")
+    expect tab.texts(css("dialog .drawing .label")) == ["B2"]
+    save(tab, 1)
+
+    kill()
+    start([])
+    expect plant.counts() == [0, 1, 0, 0] and log_of(plant)[0] == "Cut 1 × B1 into 1 × B2"
+    expect shop_tab(plant).texts(css(".totals .make")) == ["Make new 3 7.0 m of steel"]
+  })
+}
+
+test "an open dialog keeps its pieces if the plan changes under it" {
+  play(() => {
+    plant = mixed_plant()
+    tab = shop_tab(plant)
+    tab.click("Record B1 cut into 1 × B2, 1 × B3")
+    plant.record(3, :made, 1)
+    wait(2s)
+    expect tab.is_visible("The plan calls for 0.")
+    save(tab, 1)
+    expect plant.counts() == [0, 1, 2, 0]
   })
 }

@@ -3,12 +3,13 @@ import calls
 import widgets/dialog
 import widgets/menus
 import widgets/toasts
+import ../../share/cutting { Piece }
 import ../../share/part { Quantity }
-import ../../share/plan { Batch, Line, Plan }
+import ../../share/plan { Batch, Cutting, Line, Plan }
 import ../../share/rework
-import ../../share/work { Operation, Work }
+import ../../share/work { Count, Operation, Work }
 import ../../src/shop { Pile }
-import ./drawing { Drawing, describe }
+import ./drawing { CuttingDrawing, Drawing, describe }
 import ./mark_tag { MarkTag }
 import ./plan_views { Instructions }
 
@@ -61,6 +62,74 @@ pub view RecordDialog(plan: Plan, line: Line, pile: Pile, first_operation: Opera
   </dialog.Dialog>
 }
 
+// `pieces` are those that the worker chose to record, and stay put if the plan then changes.
+pub view CuttingDialog(plan: Plan, line: Line, pile: Pile, pieces: List<Piece>, on.close) {
+  live decision = calls.deciding_on(pile)
+  live shapes = plan.shapes()
+  live planned = Operation.cut(pieces)
+  live whole = Cutting { from: line.design, count: 1, pieces }
+  var left_out = Set<Int>()  // by where they start
+  live given = pieces.filter(it => not @left_out.has(it.start))
+
+  action save(count: Count) {
+    skip if running
+
+    work = Work { mark: line.design.mark, operation: :cut(@given), count }
+    await Server.shop.record(@decision.seen, work.operation, count)
+    toasts.show(work.describe(), kind: :success)
+    on.close()
+  }
+
+  <dialog.Dialog class="roomy" aria-label="Record a cutting" on.close={on.close()}>
+    <hgroup>
+      <h2>"Record a cutting of " <MarkTag mark={line.design.mark}/></h2>
+      <p>"{describe(line.design.shape)}. {line.on_hand} on hand, {line.needed} needed."</p>
+    </hgroup>
+    <form on.submit={save(form)}>
+      <div class="preview">
+        <CuttingDrawing cutting={Cutting { ..@whole, pieces: @given }} shapes={@shapes}/>
+      </div>
+      <label>
+        {question(@planned)}
+        <input class="count" name="count" type="number" inputmode="numeric" required autofocus/>
+      </label>
+      <p class="muted">"The plan calls for {planned_count(plan, line, @planned)}."</p>
+      <fieldset class="stack">
+        <legend>"Pieces from each bar"</legend>
+        for i, piece in @whole.placed(@shapes) key i {
+          <label>
+            <input
+              type="checkbox"
+              data-never-store=""
+              checked={not @left_out.has(piece.start)}
+              on.change={
+                if checked {
+                  _ = @left_out.swap_remove(piece.start)
+                } else {
+                  _ = @left_out.add(piece.start)
+                }
+              }
+            />
+            "{pieces[i].mark.label()} from {piece.start} to {piece.end()} mm"
+          </label>
+        }
+        <small class="muted">
+          "Untick any that were spoiled or not cut. Record bars that turned out differently one lot at a time."
+        </small>
+      </fieldset>
+      if @given.is_empty() {
+        <p class="alert warning">
+          "A cutting has to give a piece. Record a bar that gave none as scrapped."
+        </p>
+      }
+      <footer>
+        <button type="button" on.click={on.close()}>"Cancel"</button>
+        <button class="primary" disabled={@given.is_empty()}>"Save"</button>
+      </footer>
+    </form>
+  </dialog.Dialog>
+}
+
 view OperationPicker(reworks: [Batch], edit chosen: Operation) {
   live offered =
     [Operation.made] + reworks.map(it => Operation.reworked(it.to.mark)) + [Operation.scrapped]
@@ -90,7 +159,9 @@ fn planned_count(plan: Plan, line: Line, operation: Operation) -> Int {
       .filter(it => it.from.mark == line.design.mark and it.to.mark == into)
       .sum(it => it.count)
     :scrapped => line.scrap
-    :cut(_) => 0
+    :cut(pieces) => plan.cuttings
+      .filter(it => it.from.mark == line.design.mark and it.pieces == pieces)
+      .sum(it => it.count)
   }
 }
 

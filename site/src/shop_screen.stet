@@ -13,7 +13,7 @@ import ./job_layout { JobLayout }
 import ./lines_table { LinesTable }
 import ./mark_tag { MarkTag }
 import ./plan_views { ReworkSection, ScrapSection, Totals }
-import ./record_dialog { RecordDialog }
+import ./record_dialog { CuttingDialog, RecordDialog }
 
 view ShopScreen(job: Text) at "/jobs/{job}" in JobLayout {
   live me = await Server.account.me()
@@ -38,6 +38,15 @@ view ShopScreen(job: Text) at "/jobs/{job}" in JobLayout {
         <RecordButton
           mark={batch.from.mark}
           operation={:reworked(batch.to.mark)}
+          on.open={@recording = value}
+        />
+      }
+    }
+    view cutting_buttons(planned) {
+      if @may_record {
+        <RecordButton
+          mark={planned.from.mark}
+          operation={:cut(planned.pieces)}
           on.open={@recording = value}
         />
       }
@@ -73,13 +82,23 @@ view ShopScreen(job: Text) at "/jobs/{job}" in JobLayout {
   if @recording is some((mark, operation))
       and @plan.lines.first_where(it => it.design.mark == mark) is some(line)
       and @worklist.piles.first_where(it => it.mark == mark) is some(pile) {
-    <RecordDialog
-      plan={@plan}
-      line={line}
-      pile={pile}
-      first_operation={operation}
-      on.close={@recording = none}
-    />
+    if operation is :cut(pieces) {
+      <CuttingDialog
+        plan={@plan}
+        line={line}
+        pile={pile}
+        pieces={pieces}
+        on.close={@recording = none}
+      />
+    } else {
+      <RecordDialog
+        plan={@plan}
+        line={line}
+        pile={pile}
+        first_operation={operation}
+        on.close={@recording = none}
+      />
+    }
   }
 }
 
