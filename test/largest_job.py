@@ -48,12 +48,12 @@ def issue(job, bars, quantity):
     call("checking/issue", seen=call("checking/proposal", job_id=job)["version"], note="")
 
 
-def plan_revision(name, made, wanted, quantity):
+def plan_revision(name, made, wanted, quantity, wanted_quantity=None):
     job = call("jobs/add", name=name)
     issue(job, made, quantity)
     for pile in call("shop/worklist", job_id=job)["piles"]:
         call("shop/record", seen=pile, operation="made", count=quantity)
-    issue(job, wanted, quantity)
+    issue(job, wanted, wanted_quantity or quantity)
 
     started = time.monotonic()
     plan = call("shop/worklist", job_id=job)["plan"]
@@ -84,6 +84,21 @@ def check_a_millimeter_outweighs_any_work():
     steel = sum(line["make"] * line["design"]["shape"]["length"] for line in plan["lines"])
     assert steel == lengths[0] * MAX_QUANTITY, steel
     assert [len(batch["steps"]["drill"]) for batch in plan["batches"]] == [98] * len(made)
+
+
+def check_split_beams():
+    made = [(length, []) for length in range(12_000, 12_500)]
+    wanted = [(length, []) for length in range(2000, 3000)]
+    plan = plan_revision("Split beams", made, wanted, MAX_QUANTITY)
+    assert sum(line["scrap"] + line["make"] for line in plan["lines"]) == 0
+
+
+def check_the_most_pieces():
+    """Every bar is cut differently, into 100 pieces that each have 100 holes."""
+    made = [(50_000 - i, []) for i in range(MAX_PARTS)]
+    wanted = [(480 - i // 100, [*range(1, 100), 100 + i % 100]) for i in range(MAX_PARTS)]
+    plan = plan_revision("Bars cut into 100", made, wanted, quantity=1, wanted_quantity=100)
+    assert [len(cutting["pieces"]) for cutting in plan["cuttings"]] == [100] * MAX_PARTS
 
 
 def bolted(length):
@@ -117,3 +132,5 @@ if __name__ == "__main__":
         check_revision("Perforated rails", perforated, shortest=12_000, shortened_by=1)
         check_revision("Rails cut to a third", punched_all_along, shortest=30_000, shortened_by=62 * 320)
         check_a_millimeter_outweighs_any_work()
+        check_split_beams()
+        check_the_most_pieces()
