@@ -18,7 +18,7 @@ pub spec fn Work.gain(self, mark: Mark) -> Int {
     :made => pieces
     :scrapped => -pieces
     :reworked(into) => (if mark == into { Int(@count) } else { 0 }) - pieces
-    :cut(given) => given.count(it => it.mark == mark) * @count - pieces
+    :cut(given) => given.sum(it => if it.mark == mark { Int(@count) } else { 0 }) - pieces
   }
 }
 

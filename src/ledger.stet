@@ -17,8 +17,12 @@ pub spec fn Entry.gain(self, mark: Mark) -> Int {
 }
 
 // The pieces of a mark that an entry adds to a job's stock, and those that it takes.
-spec fn Entry.added(self, mark: Mark) -> Int { @adds_to().count(it => it == mark) * @work.count }
-pub fn Entry.taken(self, mark: Mark) -> Int { @takes_from().count(it => it == mark) * @work.count }
+spec fn Entry.added(self, mark: Mark) -> Int { pieces_of(mark, @adds_to(), self) }
+spec fn Entry.taken(self, mark: Mark) -> Int { pieces_of(mark, @takes_from(), self) }
+
+spec fn pieces_of(mark: Mark, listed: [Mark], entry: Entry) -> Int {
+  listed.sum(it => if it == mark { Int(entry.work.count) } else { 0 })
+}
 
 // The log is added up by `added` and `taken`, so this says what that comes to.
 pub proof fn an_entry_moves_the_right_counts(entry: Entry, mark: Mark) {
@@ -76,19 +80,57 @@ pub spec fn turnover_shows_moves(before: State, after: State) -> Bool {
 // The caller has to see first that there are enough pieces to take.
 pub fn State.add_entry(edit self, id: Str, entry: Entry) {
   claim counts_moved(old self, self, entry.job_id, mark => entry.gain(mark))
+  claim stock_follows_log(old self, self)
+
+  count_pieces(edit @stock, entry)
+  prove every mark: Mark { entry.gain(mark) == entry.added(mark) - entry.taken(mark) } by {
+    an_entry_moves_the_right_counts(entry, mark)
+  }
+
+  @log.insert((entry.job_id, id), entry)
+}
+
+type Stocks = store.Table<(Text, Mark), Stock>
+
+fn count_pieces(edit stocks: Stocks, entry: Entry) {
+  claim has_counted(old stocks, stocks, entry, entry.adds_to(), entry.takes_from())
 
   (job_id, count) = (entry.job_id, entry.work.count)
-  for mark in entry.takes_from() {
-    stock = @stock.get((job_id, mark)) else Stock {}
-    @stock.put((job_id, mark), Stock { ..stock, taken: stock.taken + count })
+  (gained, lost) = (entry.adds_to(), entry.takes_from())
+  for done, mark in lost {
+    invariant has_counted(old stocks, stocks, entry, [], lost[..done])
+
+    stock = stocks.get((job_id, mark)) else Stock {}
+    stocks.put((job_id, mark), Stock { ..stock, taken: stock.taken + count })
   }
 
-  for mark in entry.adds_to() {
-    stock = @stock.get((job_id, mark)) else Stock {}
-    @stock.put((job_id, mark), Stock { ..stock, added: stock.added + count })
-  }
+  for done, mark in gained {
+    invariant has_counted(old stocks, stocks, entry, gained[..done], lost)
 
-  @log.insert((job_id, id), entry)
+    stock = stocks.get((job_id, mark)) else Stock {}
+    stocks.put((job_id, mark), Stock { ..stock, added: stock.added + count })
+  }
+}
+
+// Whether the entry's pieces have been counted for just these marks.
+spec fn has_counted(
+  before: Stocks,
+  after: Stocks,
+  entry: Entry,
+  gained: [Mark],
+  lost: [Mark],
+) -> Bool {
+  every id: Text {
+    every mark: Mark {
+      (was, now) = (before.row((id, mark)) else Stock {}, after.row((id, mark)) else Stock {})
+      if id == entry.job_id {
+        now.added == was.added + pieces_of(mark, gained, entry)
+          and now.taken == was.taken + pieces_of(mark, lost, entry)
+      } else {
+        now == was
+      }
+    }
+  }
 }
 
 // An undo has to repeat the work of one of its job's entries, or it would put back other pieces.
@@ -138,10 +180,17 @@ spec fn stock_follows_log(before: State, after: State) -> Bool {
     every mark: Mark {
       was = before.stock.row((id, mark)) else Stock {}
       now = after.stock.row((id, mark)) else Stock {}
-      after.log.sum_change(before.log, it => if it.job_id == id { it.added(mark) } else { 0 })
-          == now.added - was.added
-        and after.log.sum_change(before.log, it => if it.job_id == id { it.taken(mark) } else { 0 })
-          == now.taken - was.taken
+      now.added - was.added == logged_gains(after, id, mark) - logged_gains(before, id, mark)
+        and now.taken - was.taken
+          == logged_losses(after, id, mark) - logged_losses(before, id, mark)
     }
   }
+}
+
+spec fn logged_gains(db: State, job_id: Str, mark: Mark) -> Int {
+  db.log.sum(it => if it.job_id == job_id { it.added(mark) } else { 0 })
+}
+
+spec fn logged_losses(db: State, job_id: Str, mark: Mark) -> Int {
+  db.log.sum(it => if it.job_id == job_id { it.taken(mark) } else { 0 })
 }

@@ -68,9 +68,7 @@ export mutation record(
   claim if succeeds { seen.value.is_current(old db) }
 
   claim if succeeds and operation is :cut(pieces) {
-    cutting.is_sound((old db).shape_of(done.mark), placed(old db, pieces)) and every it in pieces {
-      it.mark != done.mark and (old db).stock.row((seen.value.job_id, it.mark)) is not none
-    }
+    is_possible_cutting(old db, seen.value.job_id, done.mark, pieces)
   }
 
   Pile { job_id, mark, .. } = seen.value
@@ -112,8 +110,10 @@ export mutation undo(user: User, edit db: State, edit tx: Tx, job_id: Text, entr
 }
 
 fn enter(edit db: State, id: Str, entry: Entry) {
-  for mark in entry.takes_from() {
-    (on_hand, count) = (db.on_hand(entry.job_id, mark), entry.taken(mark))
+  lost = entry.takes_from()
+  for mark in lost {
+    on_hand = db.on_hand(entry.job_id, mark)
+    count = lost.count(it => it == mark) * entry.work.count
     if on_hand < count {
       fail calls.invalid("That takes {count} of {mark.label()}, but the shop has {on_hand}.")
     }
@@ -136,11 +136,19 @@ fn check_can_rework(db: State, job_id: Str, from: Mark, into: Mark) {
 }
 
 fn check_can_cut(db: State, job_id: Str, from: Mark, pieces: [Piece]) {
+  claim succeeds == is_possible_cutting(db, job_id, from, pieces)
+
   for piece in pieces { check_is_on_job(db, job_id, piece.mark) }
   if pieces.any(it => it.mark == from)
       or not cutting.can_cut(db.shape_of(from), placed(db, pieces)) {
     fail calls.invalid("{from.label()} can't be cut into those pieces.")
   }
+}
+
+spec fn is_possible_cutting(db: State, job_id: Str, from: Mark, pieces: [Piece]) -> Bool {
+  (every it in pieces {
+    it.mark != from and db.stock.row((job_id, it.mark)) is not none
+  }) and cutting.is_sound(db.shape_of(from), placed(db, pieces))
 }
 
 fn placed(db: State, pieces: [Piece]) -> List<cutting.Placed> {
