@@ -12,8 +12,8 @@ pub data Shortage { design: Design, count: Size }
 // counts. Returns the cuttings that give several pieces, and the batch's other bars stay as they
 // were.
 //
-// `fitting` has the positions of the shortages to try, longest first. The batch's own piece is no
-// shorter than any of them, or the planner would have chosen that one. So a piece that finds no
+// `fitting` has the positions of the shortages to try, longest first. None that's left is longer
+// than the batch's own piece, or the planner would have chosen that one. So a piece that finds no
 // room was kept out by pieces that are each at least as long, and it's never worth taking one out
 // again.
 pub fn fill(
