@@ -1,7 +1,10 @@
 # Notes
 
 ## Open questions
-None.
+- Should the shop find a mark by a name that's only in a draft? The ticket for finding marks by name
+  says that a part counts as soon as it's saved, but a shop worker never sees a draft. That rule is
+  kept, so the shop's Marks screen goes by each job's latest issued list. A worker finds a new or
+  renamed part once it's issued, and until then still finds the old one.
 
 ## Rules that always hold
 Who may see and do what:
@@ -27,6 +30,10 @@ Marks and revisions:
 - An issued revision never changes.
 - A checker issues exactly the list that they were looking at. So a draft's version goes up whenever
   its parts are changed or issued, and a draft is never removed.
+
+Finding a mark:
+- A search finds every mark whose own label, profile and length have its words, and lists each once.
+- A part is never listed under a mark that isn't its shape.
 
 Pasting:
 - A paste whose length or holes heading names anything but mm saves nothing.
@@ -77,6 +84,12 @@ The shop's counts:
 - A shape gets the next mark (B1, B2 and so on) when it's first issued, and keeps it if it comes back
   later. Until then a draft calls it "New 1", "New 2" and so on.
 - A mark is drawn the way round that has its holes nearer the left end.
+- The Marks screen goes by each job's draft for a drafter, a checker or an admin, and by its latest
+  issued list for the shop. A part that's still "New 1" has no row there, so it isn't found.
+- A search there also finds a mark if one of its parts matches. Each word then has to be in that
+  part's name, its job's name, or the mark's label, profile or length, apart from case and accents.
+- The Parts column lists a mark's matching parts, with the newest job first and then in their list's
+  order. It shows three, and says how many more there are. It can't be sorted by.
 - A list can be issued only if it has changed. An emptied list can be, which cancels the job's parts.
 - The shop doesn't see a job until its first revision is issued.
 - The shop can record any work that could have been done on a mark that the job has ever been issued,
