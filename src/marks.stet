@@ -1,14 +1,18 @@
-// The plant's register of every mark that has been issued, for looking up a piece by its label.
+// The plant's register of every mark that has been issued, for looking up a piece by its label or
+// by its part's name.
 import text_search
 import extra/data_table { Query, ServerPage }
 import server/backend { User }
-import ../share/mark { Design, Mark }
+import ../share/mark { Design, Mark, MarkedPart }
+import ../share/shape { Shape }
 import ./access
+import ./marking
 import ./state { State }
 
 export query list(user: User, db: State, query: Query) -> ServerPage<Design> {
   words = query.search_words()
-  var found = access.designs(db, user).filter(design => has_words(design, words))
+  named = marks_of_matching_parts(db, user, words)
+  var found = access.designs(db, user).filter(it => named.has(it.mark) or has_words(it, words))
   order = query.order("mark")
   match order.field {
     "profile" => found.sort_by(it => (it.shape.profile[..], it.shape.length))
@@ -20,9 +24,38 @@ export query list(user: User, db: State, query: Query) -> ServerPage<Design> {
   query.page_of(found)
 }
 
+fn marks_of_matching_parts(db: State, user: User, words: [Text]) -> Set<Mark> {
+  var marks = Set<Mark>()
+  for (job_id, job) in access.jobs(db, user) {
+    other_words = words.filter(word => not text_search.contains(job.name, word))
+    for marked in current_parts(db, user, job_id) {
+      if part_has_words(marked, other_words) { marks.add(marked.mark) }
+    }
+  }
+
+  marks
+}
+
+// The shop never sees a draft, so its list is the one that was last issued.
+fn current_parts(db: State, user: User, job_id: Str) -> List<MarkedPart> {
+  if not access.may(user, :see_drafts) { return db.issued_parts(job_id) }
+  marking.preview(db, access.draft(db, user, job_id, :see_drafts).parts)
+}
+
+fn part_has_words(marked: MarkedPart, words: [Text]) -> Bool {
+  text = searched_text(marked.mark, marked.part.shape)
+  words.all(
+    word => text_search.contains(marked.part.name, word) or text_search.contains(text, word)
+  )
+}
+
 fn has_words(design: Design, words: [Text]) -> Bool {
-  text: Text = "{design.mark.label()} {design.shape.profile} {design.shape.length}"
+  text = searched_text(design.mark, design.shape)
   words.all(word => text_search.contains(text, word))
+}
+
+fn searched_text(mark: Mark, shape: Shape) -> Text {
+  "{mark.label()} {shape.profile} {shape.length}"
 }
 
 // `parts` and `needed` are from the job's latest revision.

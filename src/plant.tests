@@ -80,6 +80,11 @@ pub fn Plant.shorten_joists(self) {
   @issue("The wall moved.")
 }
 
+// The same people, working on a new job.
+pub fn Plant.add_job(self, name: jobs.JobName) -> Plant {
+  Plant { ..self, job: @drafter.send(Server.jobs.add(name)) }
+}
+
 pub fn Plant.parts(self) -> List<Part> { @drafter.send(Server.parts.list(@job)).map(it => it.part) }
 
 pub fn Plant.part(self, name: Str) -> Part {
@@ -97,6 +102,12 @@ pub fn Plant.paste(self, new_rows: Str) {
 pub fn Plant.change(self, part: TypedPart) {
   saved = @part(part.name)
   _ = @drafter.send(Server.parts.update(@job, saved.id, Edit.of(saved.typed(), part)))
+}
+
+pub fn Plant.rename(self, name: Str, new_name: Str) {
+  saved = @part(name)
+  renamed = TypedPart { ..saved.typed(), name: new_name }
+  _ = @drafter.send(Server.parts.update(@job, saved.id, Edit.of(saved.typed(), renamed)))
 }
 
 pub fn Plant.remove(self, name: Str) {
