@@ -65,6 +65,11 @@ dialog.roomy { width: 46rem }
 .figure { color: var(--work); font-weight: 700 }
 .figure.zero { color: var(--muted-foreground); font-weight: 400 }
 
+/* On a phone's card, a mark's parts get the whole width. */
+td:has(.matching-parts) { flex-basis: 100% }
+.matching-parts { margin: 0; padding: 0.25rem 0; list-style: none; overflow-wrap: anywhere }
+.matching-parts li { padding-inline-start: 1em; text-indent: -1em }
+
 del { color: var(--muted-foreground) }
 ins { font-weight: 700; text-decoration: none }
 .changes td { padding-block: 0.4rem }

@@ -1,6 +1,6 @@
 // Finding a mark by its part's name.
 import calls { Edit }
-import test_tabs { css }
+import test_tabs { BrowserTab, css }
 import extra/data_table { Query }
 import server/scenarios { TestClient, wait }
 import ../share/part { TypedPart, typed }
@@ -8,7 +8,7 @@ import ./account { signed_in }
 import ./jobs
 import ./main { play }
 import ./marks
-import ./plant { Plant, new_plant }
+import ./plant { Plant, new_plant, table_rows }
 
 with scenarios, test_tabs
 
@@ -29,23 +29,49 @@ fn barn_and_mill() -> Plant {
   barn
 }
 
+// Each row's mark, and the lines of its Parts cell.
+fn shown(tab: BrowserTab) -> List<Text> {
+  labels = tab.texts(css("tbody .mark"))
+  List.filled_by(labels.size, i => {
+    lines = tab.texts(css("tbody tr:nth-child({i + 1}) .matching-parts li"))
+    "{labels[i]} ({lines.join(", ")})"
+  })
+}
+
 // The rows that someone sees once they've typed a search on the Marks screen.
 fn found(person: TestClient, search: Str) -> List<Text> {
   tab = person.open_tab("/marks")
   tab.type("Search", search)
   wait(1s)
-  rows = tab.texts(css("tbody .mark"))
+  rows = shown(tab)
   tab.close()
   rows
+}
+
+test "each mark lists its parts, with the newest job first" {
+  play(() => {
+    worker = barn_and_mill().worker
+    rows = shown(worker.open_tab("/marks"))
+    expect rows == [
+      "B1 (Mill: Purlin, Barn: Joist, Barn: Edge joist)",
+      "B2 (Barn: Post)",
+      "B3 (Mill: Brace, Barn: Tie)",
+      "B4 (Mill: Loft joist)",
+    ]
+    expect found(worker, "ipe200") == [rows[0], rows[3]]
+  })
 }
 
 test "all of a search's words have to fit one part" {
   play(() => {
     worker = barn_and_mill().worker
-    expect found(worker, "ipe200") == ["B1", "B4"]
-    for search in ["joist", "JOIS", "jöist"] { expect found(worker, search) == ["B1", "B4"] }
-    expect found(worker, "loft joist mill") == ["B4"]
-    expect found(worker, "joist 6000") == ["B1"]
+    for search in ["joist", "JOIS", "jöist"] {
+      expect found(worker, search)
+        == ["B1 (Barn: Joist, Barn: Edge joist)", "B4 (Mill: Loft joist)"]
+    }
+
+    expect found(worker, "loft joist mill") == ["B4 (Mill: Loft joist)"]
+    expect found(worker, "joist 6000") == ["B1 (Barn: Joist, Barn: Edge joist)"]
     for search in ["joist purlin", "barn brace"] { expect found(worker, search).is_empty() }
   })
 }
@@ -55,11 +81,13 @@ test "the rows, their order and their pages go by the marks that were found" {
     checker = barn_and_mill().checker
     tab = checker.open_tab("/marks?search=mill")
     tab.click("Length (mm)")
-    expect tab.texts(css("tbody .mark")) == ["B3", "B4", "B1"]
+    expect shown(tab) == ["B3 (Mill: Brace)", "B4 (Mill: Loft joist)", "B1 (Mill: Purlin)"]
+    expect tab.texts(css("thead th")).has("Parts")
+    expect tab.texts(css("thead button")) == ["Mark", "Profile", "Length (mm)"]
 
     query = Query { search: "mill", sort: "length", page: 2, page_size: 2 }
     page = checker.send(Server.marks.list(query))
-    expect page.total == 3 and page.rows.map(it => it.mark.label()) == ["B1"]
+    expect page.total == 3 and page.rows.map(it => it.design.mark.label()) == ["B1"]
   })
 }
 
@@ -67,23 +95,28 @@ test "a drafter finds a part by the name and the shape that it has now" {
   play(() => {
     barn = barn_and_mill()
     barn.rename("Post", "Column")
-    expect found(barn.drafter, "column") == ["B2"]
+    expect found(barn.drafter, "column") == ["B2 (Barn: Column)"]
     expect found(barn.drafter, "post").is_empty()
 
     barn.change(typed("Column", 4000))
-    expect found(barn.drafter, "column") == ["B4"]
-    expect found(barn.drafter, "hea160") == ["B2"]
+    expect found(barn.drafter, "column") == ["B4 (Barn: Column)"]
+    expect found(barn.drafter, "hea160") == ["B2 ()"]
+    expect table_rows(barn.drafter.open_tab("/marks?search=hea160")) == ["B2 HEA160 3000"]
   })
 }
 
-test "a part counts from when it's saved until it's removed" {
+test "a mark lists three parts and counts the rest, which are still found until they're removed" {
   play(() => {
     barn = barn_and_mill()
     barn.add(typed("Rafter", 6000, "50, 5950"))
     barn.add(typed("Header", 6000, "50, 5950"))
-    expect found(barn.drafter, "header") == ["B1"]
+    tab = barn.drafter.open_tab("/marks")
+    expect shown(tab)[0] == "B1 (Mill: Purlin, Barn: Joist, Barn: Edge joist, and 2 more)"
+    expect found(barn.drafter, "header") == ["B1 (Barn: Header)"]
+
     barn.remove("Header")
     expect found(barn.drafter, "header").is_empty()
+    expect shown(tab)[0] == "B1 (Mill: Purlin, Barn: Joist, Barn: Edge joist, and 1 more)"
   })
 }
 
@@ -93,26 +126,34 @@ test "a part with a new shape isn't found until it's issued" {
     barn.add(typed("Lintel", 2500))
     for search in ["lintel", "new"] { expect found(barn.drafter, search).is_empty() }
     barn.issue()
-    expect found(barn.drafter, "lintel") == ["B5"]
+    expect found(barn.drafter, "lintel") == ["B5 (Barn: Lintel)"]
   })
 }
 
 test "the shop finds the issued parts, whatever the drafts have" {
   play(() => {
     barn = barn_and_mill()
+    issued = found(barn.worker, "")
     barn.rename("Post", "Column")
     barn.remove("Tie")
+    barn.add(typed("Rafter", 6000, "50, 5950"))
     barn.add_job("Depot").add(typed("Stub", 4000))
     for person in [copy barn.drafter, copy barn.checker, signed_in("admin")] {
-      expect found(person, "column") == ["B2"] and found(person, "depot") == ["B4"]
-      expect found(person, "tie").is_empty()
+      expect found(person, "") == [
+        "B1 (Mill: Purlin, Barn: Joist, Barn: Edge joist, and 1 more)",
+        "B2 (Barn: Column)",
+        "B3 (Mill: Brace)",
+        "B4 (Depot: Stub, Mill: Loft joist)",
+      ]
     }
 
+    expect found(barn.worker, "") == issued
     for search in ["column", "depot", "stub"] { expect found(barn.worker, search).is_empty() }
-    expect found(barn.worker, "post") == ["B2"] and found(barn.worker, "tie") == ["B3"]
+    expect found(barn.worker, "post") == ["B2 (Barn: Post)"]
+    expect found(barn.worker, "tie") == ["B3 (Barn: Tie)"]
 
     barn.issue()
-    expect found(barn.worker, "column") == ["B2"]
+    expect found(barn.worker, "column") == ["B2 (Barn: Column)"]
     for search in ["post", "tie", "depot"] { expect found(barn.worker, search).is_empty() }
   })
 }
@@ -121,7 +162,7 @@ test "a renamed job goes by its new name" {
   play(() => {
     barn = barn_and_mill()
     _ = barn.drafter.send(Server.jobs.rename(barn.job, Edit.of("Barn", "Stable")))
-    expect found(barn.worker, "stable post") == ["B2"]
+    expect found(barn.worker, "stable post") == ["B2 (Stable: Post)"]
     expect found(barn.worker, "barn").is_empty()
   })
 }

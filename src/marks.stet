@@ -9,10 +9,20 @@ import ./access
 import ./marking
 import ./state { State }
 
-export query list(user: User, db: State, query: Query) -> ServerPage<Design> {
+const max_listed = 3
+
+pub data ListedPart { job: Text, name: Text }
+
+// The first few of a mark's parts that match a search, and how many more do.
+pub data Matches { listed: List<ListedPart> = [], more: Int = 0 }
+
+pub data FoundMark { design: Design, parts: Matches }
+
+export query list(user: User, db: State, query: Query) -> ServerPage<FoundMark> {
   words = query.search_words()
-  named = marks_of_matching_parts(db, user, words)
-  var found = access.designs(db, user).filter(it => named.has(it.mark) or has_words(it, words))
+  matches = matches_by_mark(db, user, words)
+  var found = access.designs(db, user)
+  found.retain(design => matches.has(design.mark) or has_words(design, words))
   order = query.order("mark")
   match order.field {
     "profile" => found.sort_by(it => (it.shape.profile[..], it.shape.length))
@@ -21,19 +31,29 @@ export query list(user: User, db: State, query: Query) -> ServerPage<Design> {
   }
 
   if order.is_descending { found.reverse() }
-  query.page_of(found)
+  page = query.page_of(found)
+  rows =
+    page.rows.map(design => FoundMark { design, parts: matches.get(design.mark) else Matches {} })
+  ServerPage { rows, total: page.total, query: page.query }
 }
 
-fn marks_of_matching_parts(db: State, user: User, words: [Text]) -> Set<Mark> {
-  var marks = Set<Mark>()
-  for (job_id, job) in access.jobs(db, user) {
+// Lists the newest job's parts first.
+fn matches_by_mark(db: State, user: User, words: [Text]) -> Map<Mark, Matches> {
+  var matches = Map<Mark, Matches>()
+  for (job_id, job) in access.jobs(db, user).reversed() {
     other_words = words.filter(word => not text_search.contains(job.name, word))
     for marked in current_parts(db, user, job_id) {
-      if part_has_words(marked, other_words) { marks.add(marked.mark) }
+      if not part_has_words(marked, other_words) { continue }
+      edit parts = matches.get_or_insert(marked.mark, Matches {})
+      if parts.listed.size < max_listed {
+        parts.listed.push(ListedPart { job: job.name, name: marked.part.name })
+      } else {
+        parts.more += 1
+      }
     }
   }
 
-  marks
+  matches
 }
 
 // The shop never sees a draft, so its list is the one that was last issued.

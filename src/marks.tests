@@ -10,12 +10,16 @@ with scenarios, test_tabs
 test "the register has only issued marks, and can be sorted and searched" {
   play(() => {
     tab = revised_plant().worker.open_tab("/marks")
-    expect table_rows(tab) == ["B1 IPE200 6000 50, 5950", "B2 HEA160 3000", "B3 L50X5 2000"]
+    expect table_rows(tab) == [
+      "B1 IPE200 6000 50, 5950 Barn: Joist",
+      "B2 HEA160 3000 Barn: Post",
+      "B3 L50X5 2000 Barn: Brace",
+    ]
     tab.click("Length (mm)")
     expect tab.texts(css("tbody .mark")) == ["B3", "B2", "B1"]
     tab.type("Search", "b2")
     wait(1s)
-    expect table_rows(tab) == ["B2 HEA160 3000"]
+    expect table_rows(tab) == ["B2 HEA160 3000 Barn: Post"]
     tab.visit("/marks/4")
     expect tab.is_visible("That mark has never been issued.")
   })

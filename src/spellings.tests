@@ -102,7 +102,7 @@ fn play_with_earlier_draft(profiles: [Profile], scene: fn(Plant, Plant)) {
 test "a profile that was issued with a hyphen keeps it, on every job" {
   play_with_earlier_draft(["IPE-200"], (mill, barn) => {
     mill.issue()
-    expect table_rows(mill.worker.open_tab("/marks")) == ["B1 IPE-200 6000"]
+    expect table_rows(mill.worker.open_tab("/marks")) == ["B1 IPE-200 6000 Mill: Bar 0"]
     mill.change(typed("Bar 0", 6000, quantity: 2, profile: "IPE-200"))
     expect shown(mill) == ["IPE-200 B1"]
 

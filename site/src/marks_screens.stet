@@ -2,9 +2,8 @@
 import fields
 import locale
 import extra/data_table { DataTable, Query, column }
-import ../../share/mark { Design }
 import ../../share/part { list_positions }
-import ../../src/marks
+import ../../src/marks { FoundMark, Matches }
 import ./drawing { Drawing, Thumbnail, describe }
 import ./layout { Shell }
 import ./mark_tag { MarkTag }
@@ -38,7 +37,7 @@ view MarksScreen(
 
   live rows = List.filled_by(@found.rows.size, i => MarkRow {
     position: i,
-    mark: @found.rows[i].mark.label(),
+    mark: @found.rows[i].design.mark.label(),
   })
 
   live columns = [
@@ -47,6 +46,7 @@ view MarksScreen(
     column("length", "Length (mm)", numeric: true),
     column("holes", "Holes at (mm)", sortable: false, cell_class: "wrap"),
     column("sketch", "Sketch", sortable: false, cell_class: "wide-only"),
+    column("parts", "Parts", sortable: false, cell_class: "wrap"),
   ]
   live table = data_table.table(
     @rows,
@@ -66,20 +66,31 @@ view MarksScreen(
   </hgroup>
   <DataTable table={@table} label="Issued marks" empty="No marks have been issued yet.">
     view cell(row, field) {
-      design = @found.rows.get(row.position) else return
-      <DesignCell design={design} field={field}/>
+      shown = @found.rows.get(row.position) else return
+      <MarkCell found={shown} field={field}/>
     }
   </DataTable>
 }
 
-view DesignCell(design: Design, field: Str) {
+view MarkCell(found: FoundMark, field: Str) {
+  design = found.design
+
   match field {
     "mark" => <MarkTag mark={design.mark} class="row-link"/>
     "profile" => "{design.shape.profile}"
     "length" => "{design.shape.length}"
     "holes" => "{list_positions(design.shape.holes)}"
+    "parts" => <MatchingParts parts={found.parts}/>
     else => <Thumbnail shape={design.shape}/>
   }
+}
+
+view MatchingParts(parts: Matches) {
+  if parts.listed.is_empty() { return }
+  <ul class="matching-parts">
+    for i, part in parts.listed key i { <li>"{part.job}: {part.name}"</li> }
+    if parts.more > 0 { <li class="muted">"and {parts.more} more"</li> }
+  </ul>
 }
 
 view MarkScreen(number: Int) at "/marks/{number}" in Shell {
