@@ -2,6 +2,7 @@
 // would mostly let the server refuse everything, so this also checks which calls get through.
 import calls { Seen }
 import random { Rng }
+import extra/data_table { Query }
 import server/scenarios { kill, start }
 import ../share/mark { Mark }
 import ../share/part { Quantity, typed }
@@ -40,6 +41,7 @@ data Row { serial: Int, name: Text, bar: Bar, quantity: Int }
 data Logged { gains: List<(Bar, Int)>, can_be_undone: Bool }
 
 data ModelJob {
+  name: Text,
   plant: Plant,
   draft: List<Row> = [],
   issued: List<Row> = [],
@@ -200,14 +202,55 @@ fn ModelJob.expect_server_agrees(self, register: [Bar]) {
   }
 }
 
-fn model_of(take plant: Plant) -> ModelJob { ModelJob { seen: plant.seen_draft(), plant } }
+const search_words: List<Text> = [
+  "PART", "0", "1", "2", "barn", "depot", "b", "b2", "ipe", "58", "new",
+]
+
+// Searches the marks, as a shop worker or a checker. `models` has the oldest first.
+fn expect_search_agrees(models: [ModelJob], register: [Bar], edit rng: Rng) {
+  words = List.filled_by(rng.below(4), _ => copy search_words[rng.below(search_words.size)])
+  is_shop = rng.below(2) == 0
+
+  var expected = List<(Mark, List<Text>, Int)>()
+  for i, bar in register {
+    own: List<Text> = ["B{i + 1}", bar.profile, "{bar.length}"]
+    var matching = List<Text>()
+    for model in reverse models {
+      for row in if is_shop { model.issued } else { model.draft } {
+        if row.bar == bar and are_in(words, own + [model.name, row.name]) {
+          matching.push("{model.name}: {row.name}")
+        }
+      }
+    }
+
+    if matching.is_empty() and not are_in(words, own) { continue }
+    listed = min(matching.size, 3)
+    expected.push((Mark(i + 1), matching[..listed], matching.size - listed))
+  }
+
+  person = if is_shop { models[0].plant.worker } else { models[0].plant.checker }
+  page = person.send(Server.marks.list(Query { search: words.join(" ") }))
+  expect page.total == expected.size
+  expect page.rows.map(row => {
+    (row.design.mark, row.parts.listed.map(it => "{it.job}: {it.name}"), row.parts.more)
+  }) == expected
+}
+
+fn are_in(words: [Text], fields: [Text]) -> Bool {
+  words.all(word => fields.any(field => field.lower_ascii().contains(word.lower_ascii())))
+}
+
+fn model_of(name: Str, take plant: Plant) -> ModelJob {
+  ModelJob { name, seen: plant.seen_draft(), plant }
+}
 
 test "the server agrees with a plain model of the plant" (seed: u32) with scenarios {
   set_time_limit(5m)
   play(() => {
     barn = new_plant()
     depot = Plant { ..barn, job: barn.drafter.send(Server.jobs.add("Depot")) }
-    var rng = random.new(seed), register = List<Bar>(), models = [model_of(barn), model_of(depot)]
+    var rng = random.new(seed), register = List<Bar>()
+    var models = [model_of("Barn", barn), model_of("Depot", depot)]
     for _ in 0..80 {
       edit model = models[rng.below(2)]
       match rng.below(40) {
@@ -222,6 +265,7 @@ test "the server agrees with a plain model of the plant" (seed: u32) with scenar
       }
 
       model.expect_server_agrees(register)
+      expect_search_agrees(models, register, edit rng)
     }
 
     for model in models { model.expect_server_agrees(register) }
