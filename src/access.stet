@@ -3,6 +3,7 @@
 import calls
 import server/backend { User }
 import server/private_rows
+import server/store
 import ../share/mark { Design, Mark }
 import ./roles { Action }
 import ./state { DraftList, IssuedMark, Job, State, drawing_office }
@@ -53,7 +54,28 @@ pub fn draft(db: State, user: User, job_id: Str, action: Action) -> DraftList {
 
 fn no_such_job() -> calls.CallError { calls.not_found("There's no such job.") }
 
+// Leaves out the drafts, unless the user may see them. privacy.stet can't follow a loop that's
+// given the drafts, so give it this. A table's copy shares its rows.
+pub fn visible_state(db: State, user: User) -> State {
+  var snapshot = copy db
+  if not may(user, :see_drafts) { snapshot.drafts = store.Table() }
+  snapshot
+}
+
 pub fn designs(db: State, user: User) -> List<Design> {
+  claim if succeeds { result.all_distinct(design => design.mark) }
+  claim if succeeds {
+    every it in result { db.marks.row(it.mark)?.shape == it.shape }
+  }
+
+  claim if succeeds {
+    every mark: Mark {
+      if db.marks.row(mark) is not none {
+        any it in result { it.mark == mark }
+      }
+    }
+  }
+
   permit(user, :see_issued)
   db.marks.all().map(row => Design { mark: row.key(), shape: row.value().shape })
 }
