@@ -31,3 +31,44 @@ README.md or NOTES.md names each of these gaps. Each was tried, and could hurt a
 - Six jobs of 1,000 parts with uneven lengths, holes and quantities, which each planned in under 1 s.
 - Nineteen odd pastes, seven calls as a visitor and as each role below admin, twelve records of one cutting at once, extreme numbers, and a record sent again after the server was killed.
 - On the page: replies lost for two minutes, two drafters on one part, a change behind a checker's open dialog, searches, sorting and odd addresses on the Marks screen, its look on a phone, and 300 random steps.
+
+## 2027-01-08, second review, of 68b6704
+The code hasn't changed since the review above, so its two bugs still stand.
+
+### Bugs
+Both were seen on the page, in Chromium, against the built server.
+
+**1. A paste with ditto marks loses rows, with no warning.**
+- Input: a job has issued Joist 6000, Post 3000, Brace 2000 and Tie 1500. A drafter pastes this, with tabs between the cells. The two ditto marks are each one bare `"`.
+
+  | Part | Profile | Length | Holes | Quantity | Finish |
+  |-|-|-|-|-|-|
+  | Joist | IPE200 | 5800 | | 6 | galvanized |
+  | Post | HEA160 | 2800 | | 4 | " |
+  | Brace | L50X5 | 1800 | | 8 | " |
+  | Tie | L50X5 | 1300 | | 2 | painted |
+
+- Right answer: all four rows are saved, or the paste is refused, as it is with three ditto marks. NOTES.md says that a cell that begins with a quotation mark has to be quoted as in CSV, and two dittos happen to pass for that. But they're an ordinary way to fill in a parts list, and no owner would want a whole row dropped because of a column that the app doesn't read.
+- What it did: it said "This adds 0 parts and replaces 3", and saved. Brace stayed at 2000, so it isn't among the changes for the checker, and the shop would make eight of the wrong length. The count is the only hint.
+- Every row after the first ditto is lost, up to and including the second one's, however far apart they are. On a new job those parts are just missing.
+- It needs no extra column. With no heading, the rows `Joist, IPE200, 6000, , 6` and `", IPE200, 5000, , 4` and `", IPE200, 4000, , 2` (tabs again) saved two parts. The 5000s were gone, and the 4000s were named "IPE200 5000 4".
+
+**2. Recording a step as planned can reshuffle the other steps, even in a job with no cuttings.** This widens bug 1 above, which was seen only with cuttings.
+- Input: every bar is IPE200. One 6000 with holes at 50 and 5950 (B1) and two 6000 with a hole at 50 (B2) are made. A revision replaces them with a 5500 with a hole at 50 (B3), a 5000 with a hole at 50 (B4) and a plain 4500 (B5). The plan is B1 into B3, B2 into B4 and B2 into B5, with nothing made new. A worker records "B2 into B5".
+- Right answer: B1 into B3 and B2 into B4 still stand. The shop did as it was told, and swapping them gains nothing.
+- What it did: with no warning, the plan became B1 into B4 and B2 into B3. If a workmate is already sawing the other B2 into B4, the next worker cuts a second B4 from B1. Once both were recorded, the plan was "Make new 1, 5.5 m of steel".
+- How often: in 12 of 1,521 small random jobs with no cuttings. In 3,042 jobs, half of them with bars long enough to split, recording a mark's planned new pieces or its planned scrap never changed another step.
+
+### For the owner to decide
+Each was tried, and could hurt a user.
+- **Some lists of holes are misread with no warning.** On a 6000 bar, "62,500; 187,250" (a decimal comma and three places) is saved as holes at 62, 187, 250 and 500. "100,1062,5" is saved as 5, 100 and 1062, which NOTES.md allows. And "50, +70, +1000", where each hole is measured from the last, is saved as 50, 70 and 1000.
+- **An old draft can still give one shape two marks.** A build from before the hyphen rule issued a plain IPE-200 of 5900, and another job's draft had a plain IPE200 of 5900. After the upgrade, issuing that draft gave it a second mark, and from then on "ipe 200" was saved as IPE200 and missed the plant's IPE-200 marks. README.md says to save again a part that "keeps its hyphens", but this part has none, and the page doesn't point it out.
+- **Every open shop screen plans its job again after any save in the plant.** With twelve screens on a revised job of 1,000 parts, a drafter's ten saves on another job took 110 s of the server's CPU in 20 s, though the saves stayed quick. On a job that takes 5 s to plan, 4 of 30 requests at once timed out. README.md's times are for one request.
+
+### What else was tried, with no bug found
+- In Chromium: pasting, checking and recording jobs of 1,000 parts with 4, 20 and 100 holes each. The shop's screen opened in 5, 8 and 15 s, and a record took 2, 4 and 10 s.
+- Downloading a list and pasting it back, with names that have quotation marks, line breaks, accents or a leading sign. The tables' searches and sorting, the log's pages, odd counts such as "2,0", and the shop's drawings on a desktop and a phone.
+- Going back to another job with a dialog open, reloading with one half filled in, a list that changes behind the Remove, Undo and Take back questions, and a change just before the checker opens the Issue dialog.
+- Demoting and disabling someone with a draft open, inviting an address that's taken, and restarting after the first admin was demoted.
+- Upgrading data that 4c6b25e saved, eight kills while six callers issued and recorded, a second server on the same data, and a data file cut short. Nothing that had been confirmed was lost, and the last two were refused at the start.
+- Eight more kinds of 1,000-part revision, with mixed quantities, holes and stubs, which each planned in under 6 s.
