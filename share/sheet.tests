@@ -143,3 +143,43 @@ test "any name is read as it was written, in quotes or bare wherever it can be" 
     expect read_parts(sheet).map(it => Text(it.name)) == names
   }
 }
+
+// ## Quoted cells that run over several lines
+
+fn sheet_of(lines: [Str], separator: Str = "\t", line_end: Str = "\n") -> Text {
+  lines.join(line_end).replace("|", separator)
+}
+
+pub fn with_finishes(post: Str, brace: Str, separator: Str = "\t", line_end: Str = "\n") -> Text {
+  lines: List<Text> = [
+    "Part|Profile|Length|Holes|Quantity|Finish",
+    "Joist|IPE200|5800||6|galvanized",
+    "Post|HEA160|2800||4|{post}",
+    "Brace|L50X5|1800||8|{brace}",
+    "Tie|L50X5|1300||2|painted",
+  ]
+  lines.join(line_end).replace("|", separator)
+}
+
+test "a quoted cell that would swallow a row is refused, with the line where it begins" {
+  (post, brace) = each((`"`, `"`), (`"heavy`, `plate 2"`))
+  sheet = with_finishes(post, brace, each("\t", ","), each("\n", "\r\n"))
+  expect read_parts(sheet) fails e and e.message.starts_with("Line 3 ")
+}
+
+test "ditto marks for a part's name are refused" {
+  lines = ["Joist|IPE200|6000||6", `"|IPE200|5000||4`, `"|IPE200|4000||2`]
+  expect read_parts(sheet_of(lines, each("\t", ","))) fails e and e.message.starts_with("Line 2 ")
+}
+
+test "a quoted cell may have a line break if it has no separator" {
+  sheet = sheet_of([
+    `Part|Profile|"Length`,
+    `(mm)"|Holes|Quantity|Note`,
+    `Joist|IPE200|6000|50, 5950|6|"galvanized,`,
+    `after drilling"`,
+    `Post|IPE200|5000||4|2" plate`,
+  ])
+  expect read_parts(sheet).map(it => it.typed())
+    == [typed("Joist", 6000, "50, 5950", 6), typed("Post", 5000, quantity: 4)]
+}

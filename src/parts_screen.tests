@@ -1,8 +1,11 @@
+import calls { Seen }
 import test_tabs { BrowserTab, css }
 import server/scenarios { becomes_true }
 import ../share/part { TypedPart, typed }
+import ../share/sheet { with_finishes }
 import ./main { play }
 import ./plant { issued_plant, new_plant, table_rows }
+import ./parts
 
 with scenarios, test_tabs
 
@@ -116,5 +119,24 @@ test "names with inch marks can be pasted" {
     tab.click("Save to the draft")
     expect table_rows(tab)
       == [`Pipe 6" long New 1 CHS60X4 152 2`, `Pipe 8" long New 2 CHS60X4 203 3`]
+  })
+}
+
+test "a sheet with ditto marks is refused by the dialog and by the server, and changes no part" {
+  play(() => {
+    plant = new_plant()
+    plant.paste("Joist,IPE200,6000,,6\nPost,HEA160,3000,,4\nBrace,L50X5,2000,,8\nTie,L50X5,1500,,2")
+    before = plant.parts()
+    tab = plant.drafter.open_tab("/jobs/{plant.job}/parts")
+    tab.click("Paste rows")
+    for separator in ["\t", ","] {
+      rows = with_finishes(`"`, `"`, separator)
+      tab.type("Rows", rows)
+      expect tab.has_text(css("dialog .danger"), "Line 3 ") and tab.is_disabled("Save to the draft")
+      expect plant.drafter.send(Server.parts.paste(plant.job, rows, Seen.of(before))) fails e
+        and e.message.starts_with("Line 3 ")
+    }
+
+    expect plant.parts() == before
   })
 }
