@@ -146,7 +146,7 @@ test "any name is read as it was written, in quotes or bare wherever it can be" 
 
 // ## Quoted cells that run over several lines
 
-fn sheet_of(lines: [Str], separator: Str = "\t", line_end: Str = "\n") -> Text {
+fn sheet_of(lines: [Text], separator: Str = "\t", line_end: Str = "\n") -> Text {
   lines.join(line_end).replace("|", separator)
 }
 
@@ -158,7 +158,7 @@ pub fn with_finishes(post: Str, brace: Str, separator: Str = "\t", line_end: Str
     "Brace|L50X5|1800||8|{brace}",
     "Tie|L50X5|1300||2|painted",
   ]
-  lines.join(line_end).replace("|", separator)
+  sheet_of(lines, separator, line_end)
 }
 
 test "a quoted cell that would swallow a row is refused, with the line where it begins" {
@@ -168,7 +168,7 @@ test "a quoted cell that would swallow a row is refused, with the line where it 
 }
 
 test "ditto marks for a part's name are refused" {
-  lines = ["Joist|IPE200|6000||6", `"|IPE200|5000||4`, `"|IPE200|4000||2`]
+  lines: List<Text> = ["Joist|IPE200|6000||6", `"|IPE200|5000||4`, `"|IPE200|4000||2`]
   expect read_parts(sheet_of(lines, each("\t", ","))) fails e and e.message.starts_with("Line 2 ")
 }
 
@@ -182,4 +182,28 @@ test "a quoted cell may have a line break if it has no separator" {
   ])
   expect read_parts(sheet).map(it => it.typed())
     == [typed("Joist", 6000, "50, 5950", 6), typed("Post", 5000, quantity: 4)]
+}
+
+// Whatever is in the cells, each line was typed as a part, and its length tells which.
+test "a paste gives a part for every row that was typed, or is refused" (seed: u32) {
+  var rng = random.new(seed)
+  remarks: [Str] = [`"`, `"`, `""`, `"heavy`, `plate 2"`, `"as above"`, `" "`, "painted", ""]
+  for _ in 0..20 {
+    extra_columns = rng.below(3)
+    var lines = List<Text>()
+    if extra_columns > 0 {
+      lines.push("Part|Profile|Length|Holes|Quantity" + "|Note".repeat(extra_columns))
+    }
+
+    lengths = List.filled_by(1 + rng.below(5), i => 1000 + i)
+    for length in lengths {
+      name = [`"`, `"Pipe`, `Pipe"`, "Pipe", "Pipe", "Pipe"][rng.below(6)]
+      notes = List.filled_by(extra_columns, _ => "|" + remarks[rng.below(remarks.size)])
+      lines.push("{name.replace("Pipe", "P{length}")}|IPE200|{length}||1{notes.join("")}")
+    }
+
+    sheet = sheet_of(lines, ["\t", ","][rng.below(2)], ["\n", "\r\n"][rng.below(2)])
+    parts = read_parts(sheet) catch _ { continue }
+    expect parts.map(it => Int(it.shape.length)) == lengths
+  }
 }
