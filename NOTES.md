@@ -36,6 +36,7 @@ Finding a mark:
 - A part is never listed under a mark that isn't its shape.
 
 Pasting:
+- A paste saves every one of its parts, or none.
 - A paste whose length or holes heading names anything but mm saves nothing.
 
 The work to do:
@@ -120,8 +121,7 @@ The shop's counts:
   counted too. In the download, "To rework" counts bars, and "From rework" counts pieces.
 - A drafter can ask for a check, and a further change takes that back. A checker can issue a list
   without being asked, and is warned. Sending one back takes a reason.
-- Pasted rows replace the parts that have their names and add the rest. They never remove a part, and
-  if any row is bad, none is saved.
+- Pasted rows replace the parts that have their names and add the rest. They never remove a part.
 - A paste's first row is a heading if its cells begin with Part, Profile, Length, Holes and Quantity.
   Apart from case, spaces, and round or square brackets, the third must then be "Length" or
   "Length mm", and the fourth "Holes" or "Holes mm". A refusal quotes the first that isn't.

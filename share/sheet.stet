@@ -12,7 +12,8 @@ pub data BadSheet { message: Text }
 // Reads rows that were copied from a spreadsheet, or a CSV file's text. The parts have no ids yet.
 pub fn read_parts(text: Str, issued: IssuedProfiles = none_issued) -> List<Part> {
   separator: csv.Separator = if text.has('\t') { '\t' } else { ',' }
-  rows = csv.rows(quote_inch_marks(text, separator), separator) catch e {
+  quoted = quote_inch_marks(text, separator)
+  rows = csv.rows(quoted, separator) catch e {
     fail BadSheet { message: "Line {e.line} has a quotation mark that's out of place." }
   }
 
@@ -40,7 +41,7 @@ fn quote_inch_marks(text: Str, separator: csv.Separator) -> Text {
   var quoted = "", cell = "", is_in_quotes = false
   for c in (text.strip_prefix("\u{feff}") else text).chars {
     if not is_in_quotes and (c == Char(separator) or c is '\r' | '\n') {
-      add_cell(edit quoted, cell)
+      add_cell(edit quoted, cell, separator)
       quoted.push_char(c)
       cell.clear()
     } else {
@@ -49,11 +50,19 @@ fn quote_inch_marks(text: Str, separator: csv.Separator) -> Text {
     }
   }
 
-  add_cell(edit quoted, cell)
+  add_cell(edit quoted, cell, separator)
   quoted
 }
 
-fn add_cell(edit sheet: Text, cell: Str) {
+fn add_cell(edit sheet: Text, cell: Str, separator: csv.Separator) {
+  // Two stray marks, such as dittos, pass for one quoted cell that has the rows between them.
+  if cell.has(separator) and (cell.has('\n') or cell.has('\r')) {
+    line = 1 + sheet.bytes.count(byte => byte == '\n')
+    fail BadSheet {
+      message: "Line {line} has a cell that begins with a quotation mark, and seems to run on into the next row. Write out any ditto marks, or take the line breaks out of that cell.",
+    }
+  }
+
   if cell.has('"') and not cell.starts_with(`"`) {
     sheet.add(`"` + cell.replace(`"`, `""`) + `"`)
   } else {

@@ -21,7 +21,8 @@ test "a bad row is named" {
 }
 
 test "a list that's downloaded can be pasted back" {
-  part = typed(each("Joist, \"long\"", "=A1", "-1 level", "007"), 6000, "50, 120").to_part("")
+  part = typed(each("Joist, \"long\"", "=A1", "-1 level", "007", "Two\nlines"), 6000, "50, 120")
+    .to_part("")
   expect read_parts(write_parts([MarkedPart { part, mark: Mark(1) }])) == [part]
 }
 
@@ -119,11 +120,14 @@ test "a cell that begins with a quotation mark has to be properly quoted" {
     and e.message == "Line 1 has a quotation mark that's out of place."
 }
 
-test "any name is read as it was written, in quotes or bare wherever it can be" (seed: u32) {
+test "a name is read as it was written, unless it has both a line break and the separator" (
+  seed: u32,
+) {
   var rng = random.new(seed)
   for separator in ["\t", ","] {
     pieces: [Str] = [`"`, `"`, `"`, " ", "6", "é", ",", "\n", separator]
     var sheet = Text(["", "\u{feff}"][rng.below(2)]), names = List<Text>()
+    var refused_line: Int? = none, breaks_in_names = 0
     for number in 0..(1 + rng.below(4)) {
       var name_pieces = List.filled_by(rng.below(6), _ => Text(pieces[rng.below(pieces.size)]))
       name_pieces.insert(rng.below(name_pieces.size + 1), "Pipe{number}")
@@ -135,12 +139,21 @@ test "any name is read as it was written, in quotes or bare wherever it can be" 
         name
       }
 
+      if refused_line is none and name.contains(separator) and name.has('\n') {
+        refused_line = 1 + number + breaks_in_names
+      }
+
+      breaks_in_names += name_pieces.count(it => it == "\n")
       sheet.add(cell + `|CHS60X4|152|"50, 100"|2`.replace("|", separator))
       sheet.add(["\n", "\r\n"][rng.below(2)])
       names.push(name.trim())
     }
 
-    expect read_parts(sheet).map(it => Text(it.name)) == names
+    if refused_line is some(line) {
+      expect read_parts(sheet) fails e and e.message.starts_with("Line {line} ")
+    } else {
+      expect read_parts(sheet).map(it => Text(it.name)) == names
+    }
   }
 }
 
