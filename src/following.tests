@@ -1,0 +1,95 @@
+// Recording work as it's planned leaves the rest of the plan alone.
+import server/scenarios
+import ../share/part { TypedPart, typed }
+import ../share/plan { Plan }
+import ../share/work { Work }
+import ./main { play }
+import ./plant { Plant, new_plant }
+import ./shop
+
+// All that a plan tells the shop to do, including where each piece of a cutting lies.
+fn steps_of(planned: Plan) -> List<Work> {
+  var steps = planned.cuttings.map(it => Work {
+    mark: it.from.mark,
+    operation: :cut(it.pieces),
+    count: it.count,
+  })
+
+  for it in planned.batches {
+    steps.push(Work { mark: it.from.mark, operation: :reworked(it.to.mark), count: it.count })
+  }
+
+  for line in planned.lines {
+    mark = line.design.mark
+    if line.scrap > 0 {
+      steps.push(Work { mark, operation: :scrapped, count: line.scrap })
+    }
+
+    if line.make > 0 {
+      steps.push(Work { mark, operation: :made, count: line.make })
+    }
+  }
+
+  steps
+}
+
+fn shop_steps(plant: Plant) -> List<Work> {
+  steps_of(plant.worker.send(Server.shop.worklist(plant.job)).plan)
+}
+
+// The first parts are issued and made, and then a revision replaces them.
+fn replaced_plant(made: [TypedPart], wanted: [TypedPart]) -> Plant {
+  plant = new_plant()
+  for part in made { plant.add(part) }
+  plant.issue()
+  for i, part in made {
+    plant.record(i + 1, :made, plant.part(part.name).quantity)
+    plant.remove(part.name)
+  }
+
+  for part in wanted { plant.add(part) }
+  plant.issue()
+  plant
+}
+
+// Records a plan's three steps in each order, and undoes them again.
+fn expect_steps_stay(plant: Plant) {
+  steps = shop_steps(plant)
+  for order in [[0, 1, 2], [0, 2, 1], [1, 0, 2], [1, 2, 0], [2, 0, 1], [2, 1, 0]] {
+    var plans: List<List<Work>> = [steps]
+    for done, at in order {
+      plant.record(Int(steps[at].mark), steps[at].operation, steps[at].count)
+      plans.push(plans[done].filter(it => it != steps[at]))
+      expect shop_steps(plant) == plans[done + 1]
+    }
+
+    for undone in 0..3 {
+      plant.undo(2 * undone)
+      expect shop_steps(plant) == plans[2 - undone]
+    }
+  }
+}
+
+test "a cutting and two reworks stay as they were, in whichever order they're done" with scenarios {
+  play(() => {
+    plant = replaced_plant(
+      [typed("A", 11_000, "50"), typed("B", 8500, "50, 8450"), typed("C", 9500, "50")],
+      [typed("D", 7000, "50", quantity: 2), typed("E", 5000, quantity: 2)],
+    )
+    expect shop_steps(plant).map(it => it.describe())
+      == ["Cut 1 × B1 into 2 × B5", "Reworked 1 × B2 into B4", "Reworked 1 × B3 into B4"]
+    expect_steps_stay(plant)
+  })
+}
+
+test "three reworks stay as they were, in whichever order they're done" with scenarios {
+  play(() => {
+    plant = replaced_plant(
+      [typed("A", 6000, "50, 5950"), typed("B", 6000, "50", quantity: 2)],
+      [typed("C", 5500, "50"), typed("D", 5000, "50"), typed("E", 4500)],
+    )
+    steps = shop_steps(plant)
+    expect steps.size == 3 and steps.all(it => it.operation is :reworked(_))
+    expect_steps_stay(plant)
+  })
+}
