@@ -1,9 +1,13 @@
 // Recording work as it's planned leaves the rest of the plan alone.
+import random { Rng }
 import server/scenarios
 import ../share/part { TypedPart, typed }
 import ../share/plan { Plan }
+import ../share/shape { bar }
 import ../share/work { Work }
 import ./main { play }
+import ./nesting { split_job }
+import ./planner { Tally, tally, tangled_job }
 import ./plant { Plant, new_plant }
 import ./shop
 
@@ -92,4 +96,51 @@ test "three reworks stay as they were, in whichever order they're done" with sce
     expect steps.size == 3 and steps.all(it => it.operation is :reworked(_))
     expect_steps_stay(plant)
   })
+}
+
+// ## Any job, followed to its end
+
+// Its bars have so few kinds of holes that many plans are equally good, and some bars give several.
+fn tied_job(edit rng: Rng) -> List<Tally> {
+  most = [1, 3, 9999][rng.below(3)]
+  List.filled_by(4 + rng.below(20), i => {
+    is_made = rng.below(2) == 0
+    length = 500 * (if is_made { 10 + rng.below(15) } else { 2 + rng.below(15) })
+    shape = bar(length, [50, length - 50][..rng.below(3)])
+    count = 1 + rng.below(most)
+    if is_made { tally(i + 1, shape, on_hand: count) } else { tally(i + 1, shape, needed: count) }
+  })
+}
+
+// As in the plant, no two of its marks have one shape.
+fn any_job(edit rng: Rng) -> List<Tally> {
+  job = match rng.below(3) {
+    0 => tied_job(edit rng)
+    1 => split_job(edit rng)
+    else => tangled_job(edit rng, 4 + rng.below(20), most_pieces: [1, 5, 9999][rng.below(3)])
+  }
+
+  Map.of(job, it => (it.design.shape.standard(), it)).values()
+}
+
+fn enter(edit job: List<Tally>, work: Work) {
+  for edit it in job {
+    mark = it.design.mark
+    it.on_hand += work.count * work.adds_to().count(other => other == mark)
+    it.on_hand -= work.count * work.takes_from().count(other => other == mark)
+  }
+}
+
+test "after any part of any step, the plan is the one before, less that work" (seed: u32) {
+  var rng = random.new(seed)
+  var job = any_job(edit rng)
+  var steps = steps_of(planner.plan(job))
+  while not steps.is_empty() {
+    at = rng.below(steps.size)
+    planned = Int(steps[at].count)
+    count = [1, planned, 1 + rng.below(planned)][rng.below(3)]
+    enter(edit job, Work { ..steps[at], count })
+    if count == planned { _ = steps.remove(at) } else { steps[at].count = planned - count }
+    expect steps_of(planner.plan(job)) == steps
+  }
 }

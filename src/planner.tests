@@ -279,7 +279,7 @@ fn expect_no_better_plan(take marks: List<Tally>, edit rng: random.Rng) {
 }
 
 // Its bars are so alike that most spare ones could fill several gaps.
-fn tangled_job(edit rng: random.Rng, mark_count: Size, most_pieces: Size) -> List<Tally> {
+pub fn tangled_job(edit rng: random.Rng, mark_count: Size, most_pieces: Size) -> List<Tally> {
   List.filled_by(mark_count, i => {
     length = 60 + 10 * rng.below(4) + rng.below(2)
     holes = [10, 20, 40, 50].filter(_ => rng.below(3) == 0)
