@@ -57,6 +57,8 @@ The work to do:
   stay where they lie for that.
 - A bar that gives one piece takes its fewest cuts and holes.
 - The same list and counts always give the same plan, in the checker's preview too.
+- Recording work as planned never changes the rest of the plan. After all or some of a planned
+  rework, cutting, scrapping or making, the plan is the one before, less that work.
 
 The shop's counts:
 - A count is what the shop's log adds up to, and is never below zero.
@@ -110,8 +112,9 @@ The shop's counts:
 - Offcuts aren't tracked.
 - The plan first takes one piece from each spare bar that it can. It picks by the most bars saved,
   then the least new steel, and then the fewest cuts and holes in rework. One millimeter of new
-  steel outweighs any number of cuts and holes. A tie that remains goes by the shapes, and never by
-  their marks or their order on the list.
+  steel outweighs any number of cuts and holes. In a tie that remains, the shortest spare bars
+  choose first, and take the longest pieces that they can. Equal lengths go by the shapes, and never
+  by their marks or their order on the list.
 - Pieces that would still be made new are then cut from the rest of those bars, longest first. On a
   bar with no holes, they lie 5 mm apart from the left end.
 - Bars of one mark that give the same pieces are cut alike, and shown once with their number. Such a

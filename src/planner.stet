@@ -1,9 +1,9 @@
 // Decides which of a job's pieces to keep, rework or scrap, and how many to make new.
-import graph
 import ../share/cutting { max_pieces }
-import ../share/mark { Design, Mark }
+import ../share/mark { Design }
 import ../share/plan { Batch, Cutting, Line, Plan }
 import ../share/rework
+import ./flow { Edge }
 import ./nesting { Shortage }
 
 // How many of a mark a list calls for, and how many the shop has.
@@ -15,6 +15,11 @@ fn Tally.missing(self) -> Size { max(0, @needed - @on_hand) }
 // Takes one tally for each mark, and gives a line for each in the same order. It finds the best way
 // to take one piece from each spare bar, and then cuts what's still missing from the rest of those
 // bars.
+//
+// Doing any of the plan's work leaves the rest of it as it was. Exactly one choice of pairings is
+// the best, by measures that go by the shapes and add up bar by bar, so any part of it is still the
+// best for the bars and gaps that are left. Then each bar takes what it can in a fixed order, which
+// never depends on the pieces that later bars take, or that are made new.
 pub fn plan(tallies: [Tally], pieces_per_bar: Int = max_pieces) -> Plan {
   claim has_sound_batches(result) and has_sound_cuttings(result)
 
@@ -28,7 +33,7 @@ pub fn plan(tallies: [Tally], pieces_per_bar: Int = max_pieces) -> Plan {
       and line.keep == min(tally.needed, tally.on_hand)
   }
 
-  spares = longest_first(tallies.filter(tally => tally.spare() > 0))
+  spares = longest_first(tallies.filter(tally => tally.spare() > 0)).reversed()
   gaps = longest_first(tallies.filter(tally => tally.missing() > 0))
   pairings = possible_pairings(spares, gaps)
   chosen = best_pairings(spares, gaps, pairings)
@@ -57,7 +62,7 @@ pub fn plan(tallies: [Tally], pieces_per_bar: Int = max_pieces) -> Plan {
   }
 
   batches.sort_by(batch => (batch.from.mark.order(), batch.to.mark.order()))
-  cuttings = merged(nested).sorted_by(it => it.from.mark.order())
+  cuttings = nested.sorted_by(it => it.from.mark.order())
   lines = tallies.map(tally => line_for(tally, batches, cuttings))
   prove every tally in tallies {
     any line in lines { line.design == tally.design }
@@ -66,17 +71,6 @@ pub fn plan(tallies: [Tally], pieces_per_bar: Int = max_pieces) -> Plan {
   planned = Plan { lines, batches, cuttings }
   check_cuttings(planned)
   planned
-}
-
-// Bars of one mark that give the same pieces may as well all be cut in the same way.
-fn merged(cuttings: [Cutting]) -> List<Cutting> {
-  var alike = Map<(Mark, List<Mark>), Cutting>()
-  for it in cuttings {
-    key = (it.from.mark, it.pieces.map(piece => piece.mark).sorted())
-    alike.get_or_insert(key, Cutting { ..it, count: 0 }).count += it.count
-  }
-
-  alike.values()
 }
 
 // The nesting isn't proved, so nothing that it proposes reaches the shop unchecked.
@@ -164,12 +158,14 @@ fn gaps_for(spare: Size, pairings: [Pairing]) -> List<Size> {
   pairings[first..end].map(it => it.gap)
 }
 
-data Edge { ends: (Int, Int), capacity: Int, cost: Int = 0 }
-
 // Returns the pairings to use, each with its number of pieces. Taking the easiest rework first
 // could use up the only piece that fits another gap. So each gap's need flows to the spares that
 // could meet it. The largest flow saves the most pieces, and the cheapest of those calls for the
 // least new steel, and then the fewest cuts and holes.
+//
+// The spares are shortest first, and the gaps longest first. A tie goes to the earlier pairing, so
+// the shortest bar takes the longest piece that it can. That leaves the most room in the long bars,
+// whose pairings are returned first.
 fn best_pairings(spares: [Tally], gaps: [Tally], pairings: [Pairing]) -> List<(Pairing, Int)> {
   most = gaps.sum(tally => tally.missing())
 
@@ -177,25 +173,30 @@ fn best_pairings(spares: [Tally], gaps: [Tally], pairings: [Pairing]) -> List<(P
   // found sooner when the largest costs come first.
   source = spares.size + gaps.size
   sink = source + 1
-  var edges = pairings.map(it => Edge {
-    ends: (spares.size + it.gap, it.spare),
-    capacity: most,
-    cost: it.operations,
-  })
+  var edges = List<Edge>()
+  edges.reserve_exact(pairings.size + gaps.size + spares.size)  // Doubling could run out of memory.
+  for it in pairings {
+    edges.push(Edge {
+      from: u32(spares.size + it.gap),
+      to: u32(it.spare),
+      cost: u32(it.operations),
+    })
+  }
 
   for i, cost in filling_costs(gaps, pairings) {
-    edges.push(Edge { ends: (source, spares.size + i), capacity: gaps[i].missing(), cost })
+    capacity = u32(gaps[i].missing())
+    edges.push(Edge { from: u32(source), to: u32(spares.size + i), capacity, cost: u32(cost) })
   }
 
   for i, tally in spares {
-    edges.push(Edge { ends: (i, sink), capacity: min(tally.spare(), most) })
+    edges.push(Edge { from: u32(i), to: u32(sink), capacity: u32(min(tally.spare(), most)) })
   }
 
-  network = graph.Network.from_edges(sink + 1, edges.map(edge => edge.ends))
-    else panic("every edge joins two of the nodes")
-  (capacities, costs) = (edges.map(it => u32(it.capacity)), edges.map(it => u32(it.cost)))
-  flows = network.min_cost_flow(source, sink, capacities, costs, most).edge_flows
-  List.filled_by(pairings.size, i => (pairings[i], Int(flows[i]))).filter(((_, count)) => count > 0)
+  flows = flow.best(sink + 1, edges, source, sink)
+  List
+    .filled_by(pairings.size, i => (pairings[i], Int(flows[i])))
+    .filter(((_, count)) => count > 0)
+    .sorted_by(((pairing, _)) => -pairing.spare)
 }
 
 // Gives each gap a cost, so that filling a longer one is cheaper, whatever work that takes.

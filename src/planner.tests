@@ -1,4 +1,5 @@
 import random
+import ../share/mark { Mark }
 import ../share/part { list_positions }
 import ../share/rework { Sketch, fewest_operations }
 import ../share/shape { Shape, bar, max_holes, max_length }
@@ -50,6 +51,17 @@ test "of two spare pieces, the one that takes less work is used" {
   ])
 
   expect moves(planned) == ["1 B2 to B3"]
+}
+
+test "in a tie, the shorter bar takes the longer piece, which leaves the other room for two" {
+  planned = plan([
+    tally(1, bar(12_000), on_hand: 1),
+    tally(2, bar(7000), on_hand: 1),
+    tally(3, bar(6500), needed: 1),
+    tally(4, bar(5900), needed: 2),
+  ])
+
+  expect moves(planned) == ["1 B2 to B3"] and new_steel(planned) == 0
 }
 
 // The beams that were made, B1, are now wanted shorter, as B2, along with stubs, B3.

@@ -101,6 +101,24 @@ def check_the_most_pieces():
     assert [len(cutting["pieces"]) for cutting in plan["cuttings"]] == [100] * MAX_PARTS
 
 
+def check_the_most_ties():
+    """Any of 2,000 spare marks fits any of 1,000 missing ones, by one cut. A step leaves the rest alone."""
+    job = call("jobs/add", name="All tied")
+    for shortest in (8000, 9000):
+        issue(job, [(shortest + i, []) for i in range(MAX_PARTS)], quantity=3)
+        for pile in call("shop/worklist", job_id=job)["piles"]:
+            if pile["on_hand"] == 0:
+                call("shop/record", seen=pile, operation="made", count=3)
+    issue(job, [(5000 + i, []) for i in range(MAX_PARTS)], quantity=5)
+
+    before = call("shop/worklist", job_id=job)
+    batches = before["plan"]["batches"]
+    step = batches.pop(len(batches) // 2)
+    pile = next(pile for pile in before["piles"] if pile["mark"] == step["from"]["mark"])
+    call("shop/record", seen=pile, operation={"reworked": step["to"]["mark"]}, count=step["count"])
+    assert call("shop/worklist", job_id=job)["plan"]["batches"] == batches
+
+
 def bolted(length):
     return length, [50, 120, length - 120, length - 50]
 
@@ -134,3 +152,4 @@ if __name__ == "__main__":
         check_a_millimeter_outweighs_any_work()
         check_split_beams()
         check_the_most_pieces()
+        check_the_most_ties()
