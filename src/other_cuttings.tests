@@ -1,0 +1,158 @@
+// Recording a cutting that the plan doesn't have, on the shop's screen.
+import test_tabs { BrowserTab, css }
+import server/scenarios { wait }
+import ../share/part { typed }
+import ./main { play }
+import ./plant { Plant, split_plant }
+
+with scenarios, test_tabs
+
+// Four beams (B1) were to be halved as B2, but a revision has made those B3.
+fn rehalved_plant() -> Plant {
+  plant = split_plant(typed("Beam", 12_000, quantity: 4), [typed("Half", 5900, quantity: 8)])
+  plant.issue()
+  plant.change(typed("Half", 5950, quantity: 8))
+  plant.issue()
+  plant
+}
+
+fn shop_tab(plant: Plant) -> BrowserTab { plant.worker.open_tab("/jobs/{plant.job}") }
+
+// Opens the dialog from the row of a mark that has left the list.
+fn cutting_b1(plant: Plant) -> BrowserTab {
+  tab = shop_tab(plant)
+  tab.click("Marks that are no longer on the list")
+  tab.click("Record B1 made")
+  tab.click("What was done")
+  tab.click("Cut into pieces")
+  tab
+}
+
+fn add_pieces(tab: BrowserTab, mark: Int, count: Int = 1) {
+  tab.type("Add a piece", "B{mark}")
+  tab.press("enter")
+  if count != 1 { tab.type(css(".lot:last-child .how-many"), "{count}") }
+}
+
+fn add_piece_at(tab: BrowserTab, mark: Int, start: Int, is_turned: Bool = false) {
+  add_pieces(tab, mark)
+  tab.type(css(".lot:last-child .start"), "{start}")
+  if is_turned { tab.click(css(".lot:last-child [type=checkbox]")) }
+}
+
+fn save(tab: BrowserTab, bars: Int) {
+  tab.type(css("input.count"), "{bars}")
+  tab.click("Save")
+}
+
+fn is_refused(tab: BrowserTab, reason: Str) -> Bool {
+  tab.texts(css("dialog .alert")) == [Text(reason)] and tab.is_disabled("Save")
+}
+
+fn log_of(plant: Plant) -> List<Text> {
+  plant.worker.open_tab("/jobs/{plant.job}/log").texts(css(".log p"))
+}
+
+test "a plain bar's cutting is recorded with no positions after it has left the plan, and undone" {
+  play(() => {
+    plant = rehalved_plant()
+    tab = shop_tab(plant)
+    tab.click("Record B1 cut into 2 × B3")
+    tab.click("It gave other pieces")
+    add_pieces(tab, 2, count: 2)
+    expect tab.count(css(".start")) == 0 and tab.texts(css("dialog .label")) == ["2 × B2"]
+    save(tab, 1)
+
+    expect log_of(plant) == ["Cut 1 × B1 into 2 × B2", "Made 4 × B1"]
+    expect plant.counts() == [3, 2, 0]
+    expect tab.texts(css(".batch h3")) == ["3 × B1 into 2 pieces each"]
+    expect tab.is_visible("Record B1 cut into 2 × B3")
+    expect tab.texts(css(".scrap-list strong")) == ["2 × B2"]
+    expect tab.texts(css(".totals .make")) == ["Make new 2 11.9 m of steel"]
+
+    tab.click("Shop log")
+    tab.click("Undo: Cut 1 × B1 into 2 × B2")
+    tab.click("Undo it")
+    expect plant.counts() == [4, 0, 0]
+  })
+}
+
+test "a plain bar can give several marks, but no more steel or bars than there are" {
+  play(() => {
+    plant = rehalved_plant()
+    tab = cutting_b1(plant)
+    expect tab.is_disabled("Save")
+    add_pieces(tab, 2, count: 3)
+    expect is_refused(
+      tab,
+      "The pieces take 17710 mm, with 5 mm for the saw between them, and the bar is 12000 mm long.",
+    )
+
+    tab.type(css(".how-many"), "2")
+    save(tab, 5)
+    expect tab.is_visible("That takes 5 of B1, but the shop has 4.") and plant.counts() == [4, 0, 0]
+
+    tab.type(css(".how-many"), "1")
+    add_pieces(tab, 3)
+    save(tab, 1)
+    expect plant.counts() == [3, 1, 1] and log_of(plant)[0] == "Cut 1 × B1 into 1 × B2, 1 × B3"
+  })
+}
+
+test "on a bar with holes, the worker says where each piece lay, and which way round" {
+  play(() => {
+    plant = split_plant(typed("Beam", 12_000, "50, 11950"), [typed("Half", 5990, "50", 2)])
+    plant.issue()
+    plant.change(typed("Half", 5990, quantity: 2))
+    plant.issue()
+
+    tab = cutting_b1(plant)
+    add_piece_at(tab, 3, 0)
+    add_piece_at(tab, 3, 6010)
+    expect is_refused(
+      tab,
+      "The bar's hole at 50 mm would be left in the B3 that begins at 0 mm, or within 20 mm of it.",
+    )
+    tab.type(css(".lot:first-child .start"), "70")
+    tab.type(css(".lot:last-child .start"), "5940")
+    expect is_refused(
+      tab,
+      "The B3 that begins at 70 mm and the B3 at 5940 mm overlap, or don't leave 5 mm for the saw.",
+    )
+    expect plant.counts() == [1, 0, 0]
+
+    for _ in 0..2 {
+      wait(1s)
+      tab.click(css(".lot:last-child button"))
+    }
+
+    add_piece_at(tab, 2, 0)
+    add_piece_at(tab, 2, 6010)
+    expect tab.has_text(css("dialog .alert"), "hole at 11950 mm") and tab.is_disabled("Save")
+    tab.click(css(".lot:last-child [type=checkbox]"))
+    save(tab, 1)
+    expect plant.counts() == [0, 2, 0] and log_of(plant)[0] == "Cut 1 × B1 into 2 × B2"
+  })
+}
+
+test "a worker who has missed a workmate's record, or a revision, is stopped once" {
+  play(() => {
+    plant = rehalved_plant()
+    tab = cutting_b1(plant)
+    add_pieces(tab, 2, count: 2)
+    tab.set_network(:offline)
+    plant.record(1, :scrapped, 1)
+    save(tab, 1)
+    tab.set_network(:ok)
+    wait(45s)
+    expect tab.has_text(css("dialog.roomy"), "Someone has just recorded B1")
+
+    plant.change(typed("Half", 5960, quantity: 8))
+    plant.issue()
+    wait(45s)
+    tab.click("Save")
+    expect tab.has_text(css("dialog.roomy"), "has changed since") and plant.counts() == [3, 0, 0, 0]
+    tab.click("Save")
+    expect plant.counts() == [2, 2, 0, 0]
+  })
+}
