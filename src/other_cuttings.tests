@@ -1,9 +1,13 @@
 // Recording a cutting that the plan doesn't have, on the shop's screen.
+import random { Rng }
 import test_tabs { BrowserTab, css }
 import server/scenarios { wait }
-import ../share/part { typed }
+import ../share/cutting { Piece, could_be_cut }
+import ../share/mark { Mark }
+import ../share/part { TypedPart, list_positions, typed }
 import ./main { play }
 import ./plant { Plant, split_plant }
+import ./shop
 
 with scenarios, test_tabs
 
@@ -154,5 +158,58 @@ test "a worker who has missed a workmate's record, or a revision, is stopped onc
     expect tab.has_text(css("dialog.roomy"), "has changed since") and plant.counts() == [3, 0, 0, 0]
     tab.click("Save")
     expect plant.counts() == [2, 2, 0, 0]
+  })
+}
+
+// ## Any cutting
+
+// Its holes are on a 50 mm grid, so that they often line up with another's.
+fn draw_part(edit rng: Rng, length: Int, hole_odds: Int, quantity: Int = 1) -> TypedPart {
+  holes = List.filled_by((length - 1) / 50, i => 50 * (i + 1)).filter(_ => rng.below(8) < hole_odds)
+  typed("Part {length}", length, list_positions(holes), quantity)
+}
+
+test "the page records a cutting just if it could have been done" (seed: u32) {
+  set_time_limit(5m)
+  play(() => {
+    var rng = random.new(seed)
+    beam = draw_part(edit rng, 500, hole_odds: rng.below(3), quantity: 100)
+    wanted = [100, 150, 245, 250].map(length => draw_part(edit rng, length, hole_odds: 4))
+    plant = split_plant(beam, wanted)
+    plant.issue()
+    if rng.below(2) == 0 {
+      for part in wanted { plant.remove(part.name) }
+      plant.issue()
+    }
+
+    shapes =
+      plant.worker.send(Server.shop.worklist(plant.job)).plan.lines.map(it => it.design.shape)
+    is_plain = shapes[0].holes.is_empty()
+    var counts: List<Int> = [100, 0, 0, 0, 0]
+    for _ in 0..8 {
+      tab = cutting_b1(plant)
+      var pieces = List<cutting.Placed>(), marks = List<Int>(), end = -5
+      for _ in 0..=rng.below(3) {
+        mark = 2 + rng.below(4)
+        start = if is_plain { end + 5 } else { [end + 5, 50 * rng.below(9)][rng.below(2)] }
+        is_turned = rng.below(2) == 0
+        pieces.push(Piece { mark: Mark(mark), start, is_turned }.placed(shapes[mark - 1]))
+        marks.push(mark)
+        end = start + shapes[mark - 1].length
+        if is_plain { add_pieces(tab, mark) } else { add_piece_at(tab, mark, start, is_turned) }
+      }
+
+      if could_be_cut(shapes[0], pieces) {
+        bars = 1 + rng.below(3)
+        save(tab, bars)
+        counts[0] -= bars
+        for mark in marks { counts[mark - 1] += bars }
+      } else {
+        expect tab.is_disabled("Save") and tab.count(css("dialog .alert")) == 1
+      }
+
+      expect plant.counts() == counts
+      tab.close()
+    }
   })
 }
