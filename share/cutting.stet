@@ -36,21 +36,65 @@ pub fn Placed.end(self) -> Int { @start + @shape.length }
 pub fn can_cut(bar: Shape, pieces: [Placed]) -> Bool {
   claim result == is_sound(bar, pieces)
 
-  if not (1 <= pieces.size <= max_pieces) { return false }
-  if not pieces.all(piece => piece.fits(bar)) { return false }
-  for i, piece in pieces {
-    if not pieces[..i].all(other => are_apart(piece, other)) { return false }
-  }
-
-  true
+  find_fault(bar, pieces) is none
 }
 
-fn Placed.fits(self, bar: Shape) -> Bool {
-  @shape.profile == bar.profile
-    and 0 <= @start <= bar.length - @shape.length
-    and bar.holes.all(hole => {
-      hole <= @start - clearance or hole >= @end() + clearance or @shape.holes.has(hole - @start)
-    })
+// Why a cutting is impossible. A piece is given by its place in the list.
+pub type Fault =
+  | no_pieces
+  | too_many_pieces
+  | other_profile(piece: Size)
+  | too_long(total: Int)
+  | sticks_out(piece: Size)
+  | too_close(first: Size, second: Size)
+  | stray_hole(piece: Size, hole: Int)
+
+pub fn find_fault(bar: Shape, pieces: [Placed]) -> Fault? {
+  claim (result is none) == is_sound(bar, pieces)
+
+  if pieces.is_empty() { return :no_pieces }
+  if pieces.size > max_pieces { return :too_many_pieces }
+  if pieces.find_where(it => it.shape.profile != bar.profile) is some(i) {
+    return :other_profile(i)
+  }
+
+  if pieces.find_where(it => not (0 <= it.start <= bar.length - it.shape.length)) is some(i) {
+    total = pieces.sum(it => it.shape.length + kerf) - kerf
+    return if total > bar.length { :too_long(total) } else { :sticks_out(i) }
+  }
+
+  for i, piece in pieces {
+    if pieces[..i].find_where(other => not are_apart(piece, other)) is some(j) {
+      return :too_close(j, i)
+    }
+  }
+
+  for i, piece in pieces {
+    if bar.holes.first_where(hole => not piece.allows(hole)) is some(hole) {
+      return :stray_hole(i, hole)
+    }
+  }
+
+  none
+}
+
+pub fn Fault.explain(self, bar: Shape, pieces: [Piece]) -> Text {
+  match self {
+    :no_pieces => "A cutting has to give a piece. Record a bar that gave none as scrapped."
+    :too_many_pieces => "A bar gives up to {max_pieces} pieces."
+    :other_profile(i) => "The bar is {bar.profile}, and {pieces[i].mark.label()} isn't."
+    :too_long(total) => "The pieces take {total} mm, with {kerf} mm for the saw between them, and the bar is {bar.length} mm long."
+    :sticks_out(i) => "The {pieces[i].name()} would stick out of the {bar.length} mm bar."
+    :too_close(i, j) => "The {pieces[i].name()} and the {pieces[j].name()} overlap, or don't leave {kerf} mm for the saw."
+    :stray_hole(i, hole) => "The bar's hole at {hole} mm would be left in the {pieces[i].name()}, or within {clearance} mm of it."
+  }
+}
+
+fn Piece.name(self) -> Text { "{@mark.label()} that begins at {@start} mm" }
+
+// Whether one of the bar's holes is clear of this piece, or is one of its own.
+fn Placed.allows(self, hole: Int) -> Bool {
+  hole <= @start - clearance or hole >= @end() + clearance or @shape.holes.has(hole - @start)
 }
 
 fn are_apart(a: Placed, b: Placed) -> Bool {

@@ -38,6 +38,23 @@ test "drilling is measured from the piece's left end as it lies, and leaves out 
   expect at(6010, bar(5990, [50, 120]), is_turned: true).drill(bar(12_000, [50, 11_950])) == [5870]
 }
 
+test "a fault names the piece that's to blame" {
+  (first, whole) = (at(0, bar(4000)), bar(12_000, [9000]))
+  expect find_fault(whole, [first, at(4005, bar(4000, profile: "HEA200"))]) == :other_profile(1)
+  expect find_fault(whole, [first, at(4005, bar(7996))]) == :too_long(12_001)
+  expect find_fault(whole, [first, at(4006, bar(7995))]) == :sticks_out(1)
+  expect find_fault(whole, [at(5000, bar(10)), first, at(4004, bar(10))]) == :too_close(1, 2)
+  expect find_fault(whole, [first, at(4981, bar(4000))]) == :stray_hole(1, 9000)
+}
+
+test "two plain halves can't be cut from a bar with a hole near each end, wherever they lie" {
+  for first in 0..=15 {
+    for second in first + 5995..=6010 {
+      expect not can_cut(bar(12_000, [50, 11_950]), [at(first, bar(5990)), at(second, bar(5990))])
+    }
+  }
+}
+
 // ## Against a plain version
 
 // Marks each millimeter that a piece or its saw cut takes, and looks at each hole.

@@ -121,7 +121,7 @@ test "on a bar with holes, the worker says where each piece lay, and which way r
     tab.type(css(".lot:last-child .start"), "5940")
     expect is_refused(
       tab,
-      "The B3 that begins at 70 mm and the B3 at 5940 mm overlap, or don't leave 5 mm for the saw.",
+      "The B3 that begins at 70 mm and the B3 that begins at 5940 mm overlap, or don't leave 5 mm for the saw.",
     )
     expect plant.counts() == [1, 0, 0]
 

@@ -139,9 +139,13 @@ fn check_can_cut(db: State, job_id: Str, from: Mark, pieces: [Piece]) {
   claim succeeds == is_possible_cutting(db, job_id, from, pieces)
 
   for piece in pieces { check_is_on_job(db, job_id, piece.mark) }
-  if pieces.any(it => it.mark == from)
-      or not cutting.can_cut(db.shape_of(from), placed(db, pieces)) {
-    fail calls.invalid("{from.label()} can't be cut into those pieces.")
+  if pieces.any(it => it.mark == from) {
+    fail calls.invalid("{from.label()} can't be cut into {from.label()}.")
+  }
+
+  bar = db.shape_of(from)
+  if cutting.find_fault(bar, placed(db, pieces)) is some(fault) {
+    fail calls.invalid(fault.explain(bar, pieces))
   }
 }
 

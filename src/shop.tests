@@ -153,19 +153,25 @@ fn logged(plant: Plant) -> List<Text> {
   plant.worker.send(Server.shop.log(plant.job, none)).items.map(it => it.work.describe())
 }
 
-test "a cutting that couldn't have been done is refused" {
+test "a cutting that couldn't have been done is refused, with the reason" {
   play(() => {
     plant = mixed_plant()
     impossible = [
-      cut_into([(2, 0), (3, 7004)]),
-      cut_into([(2, 0), (3, 8001)]),
-      cut_into([(2, -1)]),
-      cut_into([(1, 0)]),
-      cut_into([]),
+      (
+        cut_into([(2, 0), (3, 7004)]),
+        "The B2 that begins at 0 mm and the B3 that begins at 7004 mm overlap, or don't leave 5 mm for the saw.",
+      ),
+      (
+        cut_into([(2, 0), (3, 8001)]),
+        "The B3 that begins at 8001 mm would stick out of the 12000 mm bar.",
+      ),
+      (cut_into([(2, -1)]), "The B2 that begins at -1 mm would stick out of the 12000 mm bar."),
+      (cut_into([(1, 0)]), "B1 can't be cut into B1."),
+      (cut_into([]), "A cutting has to give a piece. Record a bar that gave none as scrapped."),
+      (cut_into(List.filled(101, (4, 0))), "A bar gives up to 100 pieces."),
     ]
-    for operation in impossible {
-      expect plant.record(1, operation, 1) fails e
-        and e.message == "B1 can't be cut into those pieces."
+    for (operation, reason) in impossible {
+      expect plant.record(1, operation, 1) fails e and e.message == reason
     }
 
     expect plant.record(1, cut_into([(2, 0), (3, 7005)]), 2) fails e
