@@ -64,6 +64,7 @@ The shop's counts:
 - A count is what the shop's log adds up to, and is never below zero.
 - A log entry names who made it, and is never changed or removed. A mistake is undone by a further
   entry, and only once.
+- A worker can record on the page any cutting that could have been done, and no other.
 - A record or an undo moves all of its counts or none.
 - Nothing is counted twice because a reply was lost, or because two people recorded it at once.
 
@@ -104,8 +105,12 @@ The shop's counts:
 - A cutting is one log entry, for any number of the bars on hand. Other records are of up to 9,999.
 - A worker can leave pieces out of a cutting, so long as one remains. They're left out for every bar
   in that record, so bars that turned out differently are recorded separately.
-- The page offers the plan's cuttings. The server takes any that can be cut, and that gives only
-  other marks that the job has been issued.
+- A cutting that isn't the plan's is recorded by "Cut into pieces" in any mark's Record dialog, or
+  by "It gave other pieces" in a planned cutting's. Its pieces can be any other marks that the job
+  has been issued. The list shows 100 at a time, and typing narrows it.
+- For a bar with holes, the worker says where each piece began, and whether it was turned. On a bar
+  with none, the pieces are logged as lying 5 mm apart from the left end.
+- An impossible cutting is refused with its first fault.
 - An entry can be undone by any shop worker, while all the pieces that it added are still on hand.
   A refusal names the first mark that has too few.
 - A cut may take off as little as 1 mm.

@@ -43,6 +43,10 @@ fieldset[name=code] { display: contents }
 dialog.roomy { width: 46rem }
 .part-fields { display: grid; grid-template-columns: 2fr 1.4fr 1fr 0.8fr; gap: 1rem }
 .count { max-width: 10rem; font-size: 1.25rem }
+.lot { display: grid; grid-template-columns: minmax(0, 1fr) auto; gap: 0.5rem; align-items: center; padding: 0.5rem 0.75rem 0.75rem; border: 1px solid var(--border); border-radius: var(--radius) }
+.lot .row { grid-column: 1 / -1; align-items: end }
+.lot .how-many, .lot .start { width: 7rem }
+.one-line { overflow: hidden; text-overflow: ellipsis }
 .sheet { height: 14rem; field-sizing: fixed; font-family: ui-monospace, monospace }
 .preview { display: grid; gap: 0.75rem; place-items: center; min-height: 8.5rem; padding: 1rem 0.5rem; border-radius: var(--radius); background: var(--muted) }
 

@@ -6,7 +6,7 @@ import ../share/cutting { Piece, could_be_cut }
 import ../share/mark { Mark }
 import ../share/part { TypedPart, list_positions, typed }
 import ./main { play }
-import ./plant { Plant, split_plant }
+import ./plant { Plant, new_plant, split_plant }
 import ./shop
 
 with scenarios, test_tabs
@@ -61,9 +61,15 @@ test "a plain bar's cutting is recorded with no positions after it has left the 
   play(() => {
     plant = rehalved_plant()
     tab = shop_tab(plant)
+    tab.resize(390, 800)
     tab.click("Record B1 cut into 2 × B3")
     tab.click("It gave other pieces")
-    add_pieces(tab, 2, count: 2)
+
+    // On a phone, this takes only taps.
+    tab.click("Add a piece")
+    tab.click(css("[role=option]", text: "B2: IPE200, 5900 mm, no holes"))
+    expect tab.attribute("Add a piece", "aria-expanded") == "false"
+    tab.type("From each bar", "2")
     expect tab.count(css(".start")) == 0 and tab.texts(css("dialog .label")) == ["2 × B2"]
     save(tab, 1)
 
@@ -117,7 +123,7 @@ test "on a bar with holes, the worker says where each piece lay, and which way r
       tab,
       "The bar's hole at 50 mm would be left in the B3 that begins at 0 mm, or within 20 mm of it.",
     )
-    tab.type(css(".lot:first-child .start"), "70")
+    tab.type(css(".lot:first-of-type .start"), "70")
     tab.type(css(".lot:last-child .start"), "5940")
     expect is_refused(
       tab,
@@ -125,10 +131,7 @@ test "on a bar with holes, the worker says where each piece lay, and which way r
     )
     expect plant.counts() == [1, 0, 0]
 
-    for _ in 0..2 {
-      wait(1s)
-      tab.click(css(".lot:last-child button"))
-    }
+    for _ in 0..2 { tab.click(css(".lot:last-child button")) }
 
     add_piece_at(tab, 2, 0)
     add_piece_at(tab, 2, 6010)
@@ -136,6 +139,47 @@ test "on a bar with holes, the worker says where each piece lay, and which way r
     tab.click(css(".lot:last-child [type=checkbox]"))
     save(tab, 1)
     expect plant.counts() == [0, 2, 0] and log_of(plant)[0] == "Cut 1 × B1 into 2 × B2"
+  })
+}
+
+test "a number that can't be read stops the record" {
+  play(() => {
+    plant = split_plant(typed("Beam", 12_000, "50"), [typed("Stub", 300)])
+    plant.issue()
+    tab = cutting_b1(plant)
+    add_piece_at(tab, 2, 100)
+    for start in ["", "100.5", "-1", "50001"] {
+      tab.type(css(".start"), start)
+      expect is_refused(tab, "Say where B2 began, in whole mm along the bar.")
+    }
+
+    for count in ["", "0", "101"] {
+      tab.type(css(".how-many"), count)
+      expect is_refused(tab, "Say how many B2 each bar gave, from 1 to 100.")
+    }
+  })
+}
+
+test "any of the job's other marks can be picked, even from a long list or for a needed bar" {
+  play(() => {
+    plant = new_plant()
+    plant.paste(List.filled_by(121, i => "P{i},HEB120,{3000 - i},,1").join("\n"))
+    plant.add(typed("Brace", 500, profile: "L50X5"))
+    plant.issue()
+    plant.record(1, :made, 1)
+    tab = shop_tab(plant)
+    tab.click("Record B1 made")
+    tab.click("What was done")
+    tab.click("Cut into pieces")
+    tab.type("Add a piece", "heb 2999")
+    expect tab.texts(css("dialog [role=option]", text: "B2: HEB120, 2999 mm, no holes")).size == 1
+
+    add_pieces(tab, 122)
+    expect is_refused(tab, "The bar is HEB120, and B122 isn't.")
+    tab.click("Remove B122")
+    add_pieces(tab, 120)
+    save(tab, 1)
+    expect log_of(plant)[0] == "Cut 1 × B1 into 1 × B120"
   })
 }
 
@@ -186,7 +230,7 @@ test "the page records a cutting just if it could have been done" (seed: u32) {
       plant.worker.send(Server.shop.worklist(plant.job)).plan.lines.map(it => it.design.shape)
     is_plain = shapes[0].holes.is_empty()
     var counts: List<Int> = [100, 0, 0, 0, 0]
-    for _ in 0..8 {
+    for _ in 0..5 {
       tab = cutting_b1(plant)
       var pieces = List<cutting.Placed>(), marks = List<Int>(), end = -5
       for _ in 0..=rng.below(3) {

@@ -11,21 +11,38 @@ import ../../share/work { Count, Operation, Work }
 import ../../src/shop { Pile }
 import ./drawing { CuttingDrawing, Drawing, describe }
 import ./mark_tag { MarkTag }
+import ./piece_picker { Lot, PiecePicker }
 import ./plan_views { Instructions }
+
+// A cutting whose pieces the worker has yet to pick.
+pub const other_cutting = Operation.cut([])
 
 pub view RecordDialog(plan: Plan, line: Line, pile: Pile, first_operation: Operation, on.close) {
   live mark = line.design.mark
   live decision = calls.deciding_on(pile)
   live reworks = possible_reworks(plan, line)
   var operation = first_operation
+  live is_cutting = @operation == other_cutting
+  var lots = List<Lot>()
+  live layout = piece_picker.lay_out(line.design.shape, @lots, plan.shapes())
+
+  fn record(work: Work) {
+    await Server.shop.record(@decision.seen, work.operation, work.count)
+    toasts.show(work.describe(), kind: :success)
+    await on.close()
+  }
 
   action save(count: Quantity) {
     skip if running
 
-    work = Work { mark: @mark, operation: @operation, count }
-    await Server.shop.record(@decision.seen, work.operation, count)
-    toasts.show(work.describe(), kind: :success)
-    on.close()
+    await record(Work { mark: @mark, operation: @operation, count })
+  }
+
+  action save_cutting(count: Count) {
+    skip if running
+
+    :possible(pieces) = @layout else return
+    await record(Work { mark: @mark, operation: :cut(pieces), count })
   }
 
   <dialog.Dialog class="roomy" aria-label="Record work" on.close={on.close()}>
@@ -33,22 +50,28 @@ pub view RecordDialog(plan: Plan, line: Line, pile: Pile, first_operation: Opera
       <h2>"Record work on " <MarkTag mark={@mark}/></h2>
       <p>"{describe(line.design.shape)}. {line.on_hand} on hand, {line.needed} needed."</p>
     </hgroup>
-    <form on.submit={save(form)}>
+    <form on.submit={if @is_cutting { save_cutting(form) } else { save(form) }}>
       if line.on_hand > 0 {
         <OperationPicker reworks={@reworks} chosen={edit @operation}/>
       }
-      <div class="preview">
-        if @reworks.first_where(it => @operation == :reworked(it.to.mark)) is some(batch) {
-          <Instructions batch={batch}/>
-        } else {
-          <Drawing shape={line.design.shape}/>
-        }
-      </div>
+      if @is_cutting {
+        <PiecePicker plan={plan} bar={line.design} lots={edit @lots} layout={@layout}/>
+      } else {
+        <div class="preview">
+          if @reworks.first_where(it => @operation == :reworked(it.to.mark)) is some(batch) {
+            <Instructions batch={batch}/>
+          } else {
+            <Drawing shape={line.design.shape}/>
+          }
+        </div>
+      }
       <label>
         {question(@operation)}
         <input class="count" name="count" type="number" inputmode="numeric" required autofocus/>
       </label>
-      <p class="muted">"The plan calls for {planned_count(plan, line, @operation)}."</p>
+      if not @is_cutting {
+        <p class="muted">"The plan calls for {planned_count(plan, line, @operation)}."</p>
+      }
       if @operation is :made and line.rework_in > 0 {
         <p class="alert warning">
           "Another {line.rework_in} should come from rework. Record those under “Shorten and drill”."
@@ -56,14 +79,14 @@ pub view RecordDialog(plan: Plan, line: Line, pile: Pile, first_operation: Opera
       }
       <footer>
         <button type="button" on.click={on.close()}>"Cancel"</button>
-        <button class="primary">"Save"</button>
+        <button class="primary" disabled={@is_cutting and @layout is :refused(_)}>"Save"</button>
       </footer>
     </form>
   </dialog.Dialog>
 }
 
 // `pieces` are those that the worker chose to record, and stay put if the plan then changes.
-pub view CuttingDialog(plan: Plan, line: Line, pile: Pile, pieces: List<Piece>, on.close) {
+pub view CuttingDialog(plan: Plan, line: Line, pile: Pile, pieces: List<Piece>, on.other, on.close) {
   live decision = calls.deciding_on(pile)
   live shapes = plan.shapes()
   live planned = Operation.cut(pieces)
@@ -117,10 +140,9 @@ pub view CuttingDialog(plan: Plan, line: Line, pile: Pile, pieces: List<Piece>, 
           "Untick any that were spoiled or not cut. Record bars that turned out differently one lot at a time."
         </small>
       </fieldset>
+      <div><button type="button" on.click={on.other()}>"It gave other pieces"</button></div>
       if @given.is_empty() {
-        <p class="alert warning">
-          "A cutting has to give a piece. Record a bar that gave none as scrapped."
-        </p>
+        <p class="alert warning">{cutting.Fault.no_pieces.explain(line.design.shape, @given)}</p>
       }
       <footer>
         <button type="button" on.click={on.close()}>"Cancel"</button>
@@ -132,7 +154,7 @@ pub view CuttingDialog(plan: Plan, line: Line, pile: Pile, pieces: List<Piece>, 
 
 view OperationPicker(reworks: [Batch], edit chosen: Operation) {
   live offered =
-    [Operation.made] + reworks.map(it => Operation.reworked(it.to.mark)) + [Operation.scrapped]
+    [Operation.made] + reworks.map(it => Operation.reworked(it.to.mark)) + [other_cutting, Operation.scrapped]
 
   <menus.Select aria-label="What was done">
     view label() { {title(@chosen)} }

@@ -13,7 +13,7 @@ import ./job_layout { JobLayout }
 import ./lines_table { LinesTable }
 import ./mark_tag { MarkTag }
 import ./plan_views { ReworkSection, ScrapSection, Totals }
-import ./record_dialog { CuttingDialog, RecordDialog }
+import ./record_dialog { CuttingDialog, RecordDialog, other_cutting }
 
 view ShopScreen(job: Text) at "/jobs/{job}" in JobLayout {
   live me = await Server.account.me()
@@ -82,12 +82,13 @@ view ShopScreen(job: Text) at "/jobs/{job}" in JobLayout {
   if @recording is some((mark, operation))
       and @plan.lines.first_where(it => it.design.mark == mark) is some(line)
       and @worklist.piles.first_where(it => it.mark == mark) is some(pile) {
-    if operation is :cut(pieces) {
+    if operation is :cut(pieces) and operation != other_cutting {
       <CuttingDialog
         plan={@plan}
         line={line}
         pile={pile}
         pieces={pieces}
+        on.other={@recording = (mark, other_cutting)}
         on.close={@recording = none}
       />
     } else {
