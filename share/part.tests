@@ -44,6 +44,23 @@ test "holes near the left end are read as two where they can't be one" {
   expect read_shape("IPE200", "6000", each("40,120", "40 120")).holes == [40, 120]
 }
 
+pub const unclear_lists: List<Text> = [
+  "6,500", "6 500", "62,500; 187,250", "100,1062,5", "30,90,150", "50 150", "50 ,150",
+  "50, +70, +1000", "+50",
+]
+
+pub const clear_lists: List<Text> = ["50, 150", "150;50", "50 ; 150", "50 , 150", "50, 150,"]
+
+pub fn shows_how_to_list(message: Str) -> Bool { message.contains("“50, 150” or “50; 150”") }
+
+test "any other list is refused, and the refusal shows how to write one" {
+  for holes in unclear_lists + ["-50", "50;;150", ", 50", ";", "50, , 150"] {
+    expect read_shape("IPE200", "6000", holes) fails e and shows_how_to_list(e.message)
+  }
+
+  expect read_shape("IPE200", "1000", "1,050") fails e and shows_how_to_list(e.message)
+}
+
 test "a part can have 100 holes, but no more" {
   expect read_shape("IPE200", "6000", list_positions(List.filled_by(100, i => i + 1))).holes.size
     == 100

@@ -1,6 +1,6 @@
 import tasks
 import server/scenarios
-import ../share/part { typed }
+import ../share/part { clear_lists, shows_how_to_list, typed, unclear_lists }
 import ./main { play }
 import ./plant { new_plant }
 
@@ -92,5 +92,25 @@ test "only a drafter takes back a change, and only until it's issued" {
     plant.issue()
     expect plant.drafter.send(reverting) fails e
       and e.message == "That change has already been issued or taken back."
+  })
+}
+
+test "a list of holes is read by the same rule whether it's typed or pasted" {
+  play(() => {
+    plant = new_plant()
+    for holes in unclear_lists {
+      expect plant.add(typed("Joist", 6000, holes)) fails e and shows_how_to_list(e.message)
+      for row in ["Joist\tIPE200\t6000\t{holes}\t1", "Joist,IPE200,6000,\"{holes}\",1"] {
+        expect plant.paste(row) fails e and shows_how_to_list(e.message)
+      }
+    }
+
+    expect plant.parts().is_empty()
+    for holes in clear_lists {
+      plant.paste("Pasted\tIPE200\t6000\t{holes}\t1")
+      plant.add(typed("Typed", 6000, holes))
+      expect plant.parts().map(it => it.typed().holes) == ["50, 150", "50, 150"]
+      for name in ["Pasted", "Typed"] { plant.remove(name) }
+    }
   })
 }
