@@ -104,12 +104,42 @@ test "however holes are written, they're read as they were meant, or refused" (s
   var rng = random.new(seed)
   for style in Style.all {
     length = 2 + rng.below([200, 6000, max_length - 1][rng.below(3)])
-    meant = Set.of(List.filled_by(1 + rng.below(4), _ => 1 + rng.below(length - 1))).into_list()
-    fractions = meant.map(_ => Text(["", "", "", "", "5", "25"][rng.below(6)]))
+    meant =
+      Set.of(List.filled_by(1 + rng.below(4), _ => 1 + rng.below(length + length / 4))).into_list()
+    fractions = meant.map(_ => Text(["", "", "", "", "", "5", "25", "500"][rng.below(8)]))
     written = List.filled_by(meant.size, i => style.write(meant[i], fractions[i]))
     between = style.between[rng.below(style.between.size)]
 
     shape = read_shape("IPE200", "{length}", written.join(between)) catch _ { continue }
     expect shape.holes == meant.sorted() and fractions.all(it => it.is_empty())
+  }
+}
+
+test "a list is read just if it's plain numbers, with a semicolon or a comma and a space between" (
+  seed: u32,
+) {
+  var rng = random.new(seed)
+  for _ in 0..20 {
+    meant = Set.of(List.filled_by(1 + rng.below(3), _ => 1 + rng.below(5999))).into_list()
+    var list = " ".repeat(rng.below(2)), is_clear = true
+    for i, hole in meant {
+      if i > 0 {
+        separator = [";", ";", ",", ",", "", ",;", "/"][rng.below(7)]
+        spaces_after = rng.below(3) + Int(separator.is_empty())
+        list.add(" ".repeat(rng.below(3)) + separator + " ".repeat(spaces_after))
+        is_clear = is_clear and (separator == ";" or (separator == "," and spaces_after > 0))
+      }
+
+      sign = if rng.below(8) == 0 { ["+", "-", "\u{2212}"][rng.below(3)] } else { "" }
+      list.add("{sign}{hole}")
+      is_clear = is_clear and sign.is_empty()
+    }
+
+    list.add(["", "", " ", ",", " ;", ", "][rng.below(6)])
+    if is_clear {
+      expect read_shape("IPE200", "6000", list).holes == meant.sorted()
+    } else {
+      expect read_shape("IPE200", "6000", list) fails e and shows_how_to_list(e.message)
+    }
   }
 }
