@@ -81,9 +81,7 @@ The shop's counts:
   otherwise the one with the lowest mark. A draft's part isn't respelled until it's saved again.
 - A profile of nothing but hyphens is refused, unless just that one was issued. The paste dialog
   takes it only on a job that already lists it.
-- A position that could be one hole or two is refused, wherever it is in the list. That's "1,200" or
-  "1 200" on a bar of over 1,200 mm, and "62,5" or "62,25" unless it's in a longer run of bare
-  commas, as in "30,90,150". A semicolon, or a comma and a space, always separates two holes.
+- A list of holes may end with one comma or semicolon, but can't begin with one or have two in a row.
 - No two jobs have the same name, and nor do two parts of one job.
 - A shape gets the next mark (B1, B2 and so on) when it's first issued, and keeps it if it comes back
   later. Until then a draft calls it "New 1", "New 2" and so on.

@@ -59,11 +59,14 @@ pub fn read_shape(
   Shape { profile, length, holes: read_holes(typed_holes, length) }
 }
 
+// A bare comma or a space could be part of a number, as in "6,500" or "6 500", so neither separates
+// two holes. A list may end with a separator.
 fn read_holes(typed: Str, length: Length) -> List<Int> {
-  entries = split_entries(unicode.trim(typed))
-  for i in 1..entries.size { check_are_two_holes(entries, i, length) }
+  list = unicode.trim(typed)
+  if list.is_empty() { return [] }
+  entries = (list.strip_suffix(",") else list.strip_suffix(";") else list).replace(", ", ";")
 
-  var holes = entries.map(entry => read_hole(entry.number, length))
+  var holes = entries.split(';').list().map(entry => read_hole(entry.trim(), length))
   if holes.size > max_holes { fail bad_holes("A part can have up to {max_holes} holes.") }
   holes.sort()
   if not is_ascending(holes) { fail bad_holes("Two holes are at the same position.") }
@@ -71,8 +74,16 @@ fn read_holes(typed: Str, length: Length) -> List<Int> {
 }
 
 fn read_hole(number: Str, length: Length) -> Int {
-  position =
-    number.to_int() else fail bad_holes("“{number.first_bytes(20)}” isn't a position in whole mm.")
+  position = number.parse_digits(10) else {
+    fault: Text = if number.is_empty() {
+      "A position is missing."
+    } else {
+      "“{number.first_bytes(20)}” isn't a position."
+    }
+
+    fail bad_holes("{fault} {how_to_list}")
+  }
+
   if not (0 < position < length) {
     fail bad_holes("A hole at {position} isn't within a {length} mm bar.")
   }
@@ -80,40 +91,7 @@ fn read_hole(number: Str, length: Length) -> Int {
   position
 }
 
-// One of a list's numbers, and the separators that come before it.
-data Entry { gap: Str, number: Str }
-
-const separators = ascii_set(" ,;")
-
-fn split_entries(typed: Str) -> List<Entry> {
-  var entries = List<Entry>(), at = 0
-  loop {
-    start = typed.bytes.skip(at, separators)
-    if start == typed.size { return entries }
-    end = start + (typed.bytes[start..].find_in(separators) else typed.size - start)
-    entries.push(Entry { gap: typed[at..start], number: typed[start..end] })
-    at = end
-  }
-}
-
-// Fails if entry `i` and the one before could be one position, since a wrong guess spoils the bar.
-fn check_are_two_holes(entries: [Entry], i: Int, length: Length) {
-  (first, gap, second) = (entries[i - 1].number, entries[i].gap, entries[i].number)
-  joined = "{first}{second}".to_int() else return
-
-  // Someone who lists holes as "30,90,150" doesn't use a comma for fractions.
-  is_among_commas = entries[i - 1].gap == "," or entries.get(i + 1)?.gap == ","
-  as_one: Text = if gap is "," | " " and second.size == 3 and joined < length {
-    "“{joined}”"
-  } else if gap == "," and second.size < 3 and not is_among_commas {
-    "a whole number of mm,"
-  } else {
-    return
-  }
-
-  fail bad_holes(
-    "“{first}{gap}{second}” could be one hole or two. Write {as_one} or “{first}, {second}”."
-  )
-}
+const how_to_list =
+  "Write whole mm from the left end, in digits alone, as in “50, 150” or “50; 150”."
 
 fn bad_holes(message: Str) -> Problem { Problem { field: "holes", message } }

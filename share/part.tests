@@ -12,8 +12,8 @@ pub fn typed(
   TypedPart { name, profile, length: "{length}", holes, quantity: "{quantity}" }
 }
 
-test "holes may be in any order, with commas, semicolons or spaces between them" {
-  holes = each("50, 120, 5950", "5950 50  120", "50,120,5950", " 120; 50;5950, ", "50,120 5950")
+test "holes may be in any order, with a semicolon or a comma and a space between them" {
+  holes = each("50, 120, 5950", "5950 ;  50 ,  120", "50;120;5950;", " 120; 50;5950, ")
   expect read_shape("ipe 200", " 6000 ", holes) == bar(6000, [50, 120, 5950])
 }
 
@@ -22,26 +22,20 @@ test "a hole that can't be drilled, or can't be read, is explained" {
     ("6000", "A hole at 6000 isn't within a 6000 mm bar."),
     ("0", "A hole at 0 isn't within a 6000 mm bar."),
     ("50, 70, 50", "Two holes are at the same position."),
-    ("50.5", "“50.5” isn't a position in whole mm."),
-    ("50, 1,200, 3000", "“1,200” could be one hole or two. Write “1200” or “1, 200”."),
+    ("50.5", "“50.5” isn't a position. {how_to_list}"),
+    ("50, 1,200, 3000", "“1,200” isn't a position. {how_to_list}"),
+    ("50;;150", "A position is missing. {how_to_list}"),
   )
   expect read_shape("IPE200", "6000", holes) fails e and e == Problem { field: "holes", message }
 }
 
 test "a position that could be one hole or two is refused, wherever it is in the list" {
-  (holes, message) = each(
-    ("1,200,2,400", "“1,200” could be one hole or two. Write “1200” or “1, 200”."),
-    ("50,1,200", "“1,200” could be one hole or two. Write “1200” or “1, 200”."),
-    ("1 200, 2 400", "“1 200” could be one hole or two. Write “1200” or “1, 200”."),
-    ("62,5; 125", "“62,5” could be one hole or two. Write a whole number of mm, or “62, 5”."),
-  )
-  expect read_shape("IPE200", "6000", holes) fails e and e == Problem { field: "holes", message }
+  holes = each("1,200,2,400", "50,1,200", "1 200, 2 400", "62,5; 125", "40,120", "200 1")
+  expect read_shape("IPE200", "6000", holes) fails e and shows_how_to_list(e.message)
 }
 
-test "holes near the left end are read as two where they can't be one" {
-  expect read_shape("IPE200", "6000", each("1, 200", "1;200", "200 1")).holes == [1, 200]
-  expect read_shape("IPE200", "6000", each("30,90,150", "30 90 150")).holes == [30, 90, 150]
-  expect read_shape("IPE200", "6000", each("40,120", "40 120")).holes == [40, 120]
+test "holes near the left end are read as two if they're separated" {
+  expect read_shape("IPE200", "6000", each("1, 200", "1;200")).holes == [1, 200]
 }
 
 pub const unclear_lists: List<Text> = [

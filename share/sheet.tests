@@ -5,7 +5,7 @@ import ./part { typed }
 test "rows are read with tabs or commas, and with or without a header" {
   text = each(
     "Joist\tipe200\t6000\t50, 5950\t6\r\nPost\tIPE200\t3000\t\t1\r\n\t\t\t\t\r\n",
-    "Part name,Profile,Length (mm),Holes,Quantity\nJoist,IPE200,6000,50 5950,6\nPost,IPE200,3000,,1",
+    "Part name,Profile,Length (mm),Holes,Quantity\nJoist,IPE200,6000,50;5950,6\nPost,IPE200,3000,,1",
   )
   expect read_parts(text).map(it => it.typed())
     == [typed("Joist", 6000, "50, 5950", 6), typed("Post", 3000)]

@@ -9,7 +9,7 @@ with scenarios
 test "a drafter adds, changes and removes parts" {
   play(() => {
     plant = new_plant()
-    plant.add(typed("Joist", 6000, "5950 50", profile: "ipe 200"))
+    plant.add(typed("Joist", 6000, "5950; 50", profile: "ipe 200"))
     plant.add(typed("Post", 3000))
     plant.add(typed("Brace", 2000))
     plant.change(typed("Post", 3100, quantity: 4))

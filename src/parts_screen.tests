@@ -79,7 +79,7 @@ test "pasted rows add parts, and replace those that have their names" {
     expect tab.is_visible("Row 1: Enter a length in whole mm, from 1 to 50000.")
     tab.type(
       "Rows",
-      "Post\tIPE200\t3000\t\t2\nJoist\tIPE200\t6000\t50 5950\t9\nTie\tIPE200\t2000\t\t1",
+      "Post\tIPE200\t3000\t\t2\nJoist\tIPE200\t6000\t50;5950\t9\nTie\tIPE200\t2000\t\t1",
     )
     expect tab.is_visible("This adds 2 parts and replaces 1.")
     tab.click("Save to the draft")
