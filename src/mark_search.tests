@@ -166,3 +166,19 @@ test "a renamed job goes by its new name" {
     expect found(barn.worker, "barn").is_empty()
   })
 }
+
+test "a word also matches with its hyphens and colons left out" {
+  play(() => {
+    barn = new_plant()
+    barn.paste("Joist,IPE-200,6000,,1\nJ-12,L2-1/2X2,3000,,1\nJack,HEA160,1200,,1")
+    barn.issue()
+    for person in [copy barn.worker, copy barn.drafter] {
+      for search in ["ipe-200", "Barn: Joist"] {
+        expect found(person, search) == ["B1 (Barn: Joist)"]
+      }
+
+      for search in ["j-12", "l2-1/2"] { expect found(person, search) == ["B2 (Barn: J-12)"] }
+      for search in ["Mill: Joist", "ipe-300"] { expect found(person, search).is_empty() }
+    }
+  })
+}
