@@ -163,7 +163,10 @@ spec fn has_marks_with_words(found: [Design], db: State, words: [Text]) -> Bool 
 
 spec fn own_text_has(words: [Text], mark: Mark, shape: Shape) -> Bool {
   text: Text = "{mark.label()} {shape.profile} {shape.length}"
-  every word in words { text_search.contains(text, word) }
+  every word in words {
+    text_search.contains(text, word)
+      or text_search.contains(text, word.replace("-", "").replace(":", ""))
+  }
 }
 
 spec fn lists_own_parts(matches: Map<Mark, Matches>, db: State, user: User) -> Bool {

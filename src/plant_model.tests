@@ -53,7 +53,7 @@ data ModelJob {
 }
 
 fn ModelJob.change_a_part(edit self, edit rng: Rng) {
-  name: Text = "Part {rng.below(4)}"
+  name = Text(["Part 0", "Part 1", "Part-2", "Part:3"][rng.below(4)])
   (bar, quantity) = (Bar.all[rng.below(Bar.all.size)], 1 + rng.below(5))
   holes = if name == "Part 0" { bar.turned_holes } else { bar.holes }
   part = typed(name, bar.length, holes, quantity: quantity, profile: bar.profile)
@@ -203,7 +203,8 @@ fn ModelJob.expect_server_agrees(self, register: [Bar]) {
 }
 
 const search_words: List<Text> = [
-  "PART", "0", "1", "2", "barn", "depot", "b", "b2", "ipe", "58", "new",
+  "PART", "0", "1", "2", "barn", "depot", "b", "b2", "ipe", "58", "new", "ipe-200", "Barn:", "b-:2",
+  "t-2", "t:3", "t2", "pa-rt", "-",
 ]
 
 // Searches the marks, as a shop worker or a checker. `models` has the oldest first.
@@ -237,7 +238,10 @@ fn expect_search_agrees(models: [ModelJob], register: [Bar], edit rng: Rng) {
 }
 
 fn are_in(words: [Text], fields: [Text]) -> Bool {
-  words.all(word => fields.any(field => field.lower_ascii().contains(word.lower_ascii())))
+  words.all(word => {
+    bare = word.bytes.filter(byte => byte is not '-' | ':').utf8_lossy()
+    [copy word, bare].any(it => fields.any(field => field.lower_ascii().contains(it.lower_ascii())))
+  })
 }
 
 fn model_of(name: Str, take plant: Plant) -> ModelJob {
