@@ -1,10 +1,7 @@
 # Notes
 
 ## Open questions
-- Should the shop find a mark by a name that's only in a draft? The ticket for finding marks by name
-  says that a part counts as soon as it's saved, but a shop worker never sees a draft. That rule is
-  kept, so the shop's Marks screen goes by each job's latest issued list. A worker finds a new or
-  renamed part once it's issued, and until then still finds the old one.
+None.
 
 ## Rules that always hold
 Who may see and do what:
@@ -90,6 +87,8 @@ The shop's counts:
   issued list for the shop. A part that's still "New 1" has no row there, so it isn't found.
 - A search there also finds a mark if one of its parts matches. Each word then has to be in that
   part's name, its job's name, or the mark's label, profile or length, apart from case and accents.
+- A word also matches if it does with its hyphens and colons left out, so one that has nothing else
+  matches everything. They're left out only of the word, so "j12" doesn't find J-12.
 - The Parts column lists a mark's matching parts, with the newest job first and then in their list's
   order. It shows three, and says how many more there are. It can't be sorted by.
 - A list can be issued only if it has changed. An emptied list can be, which cancels the job's parts.

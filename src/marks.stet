@@ -76,7 +76,7 @@ fn matches_by_mark(db: State, user: User, words: [Text]) -> Map<Mark, Matches> {
   for (job_id, job) in access.jobs(db, user).reversed() {
     invariant if db.has_valid_marks() { lists_own_parts(matches, db, user) }
 
-    other_words = words.filter(word => not text_search.contains(job.name, word))
+    other_words = words.filter(word => not has_word(job.name, word))
     for marked in current_parts(db, user, job_id) {
       invariant if db.has_valid_marks() { lists_own_parts(matches, db, user) }
 
@@ -108,16 +108,21 @@ fn current_parts(db: State, user: User, job_id: Str) -> List<MarkedPart> {
 
 fn part_has_words(marked: MarkedPart, words: [Text]) -> Bool {
   text = searched_text(marked.mark, marked.part.shape)
-  words.all(
-    word => text_search.contains(marked.part.name, word) or text_search.contains(text, word)
-  )
+  words.all(word => has_word(marked.part.name, word) or has_word(text, word))
 }
 
 fn has_words(design: Design, words: [Text]) -> Bool {
   claim result == own_text_has(words, design.mark, design.shape)
 
   text = searched_text(design.mark, design.shape)
-  words.all(word => text_search.contains(text, word))
+  words.all(word => has_word(text, word))
+}
+
+// A profile is saved without most of its hyphens, and the Parts column puts a colon after a job.
+fn has_word(text: Str, word: Str) -> Bool {
+  if text_search.contains(text, word) { return true }
+  bare = word.replace("-", "").replace(":", "")
+  bare != word and text_search.contains(text, bare)
 }
 
 fn searched_text(mark: Mark, shape: Shape) -> Text {
