@@ -78,7 +78,7 @@ The shop's counts:
   otherwise the one with the lowest mark. A draft's part isn't respelled until it's saved again.
 - A profile of nothing but hyphens is refused, unless just that one was issued. The paste dialog
   takes it only on a job that already lists it.
-- A list of holes may end with one comma or semicolon, but can't begin with one or have two in a row.
+- A list of holes may end with a comma or a semicolon, but can't begin with one or have two together.
 - No two jobs have the same name, and nor do two parts of one job.
 - A shape gets the next mark (B1, B2 and so on) when it's first issued, and keeps it if it comes back
   later. Until then a draft calls it "New 1", "New 2" and so on.

@@ -5,6 +5,7 @@ import server/scenarios { wait }
 import ../share/cutting { Piece, could_be_cut }
 import ../share/mark { Mark }
 import ../share/part { TypedPart, list_positions, typed }
+import ../share/shape { Shape }
 import ./main { play }
 import ./plant { Plant, new_plant, split_plant }
 import ./shop
@@ -213,8 +214,33 @@ fn draw_part(edit rng: Rng, length: Int, hole_odds: Int, quantity: Int = 1) -> T
   typed("Part {length}", length, list_positions(holes), quantity)
 }
 
-test "the page records a cutting just if it could have been done" (seed: u32) {
+// `shapes` are those of B1 to B5, and B1 is the bar.
+fn is_possible(pieces: [Piece], shapes: [Shape]) -> Bool {
+  could_be_cut(shapes[0], pieces.map(it => it.placed(shapes[Int(it.mark) - 1])))
+}
+
+// Few cuttings are possible by chance, so half of them get many tries at each piece.
+fn draw_cutting(edit rng: Rng, shapes: [Shape]) -> List<Piece> {
+  var pieces = List<Piece>(), next = 0
+  tries = [1, 50][rng.below(2)]
+  for _ in 0..=rng.below(3) {
+    candidates = List.filled_by(tries, _ => Piece {
+      mark: Mark(2 + rng.below(4)),
+      start: if shapes[0].holes.is_empty() or rng.below(2) == 0 { next } else { 50 * rng.below(9) },
+      is_turned: rng.below(2) == 0,
+    })
+
+    piece = candidates.first_where(it => is_possible(pieces + [it], shapes)) else candidates[0]
+    next = piece.start + shapes[Int(piece.mark) - 1].length + 5
+    pieces.push(piece)
+  }
+
+  pieces
+}
+
+test "the page records a cutting just if it could have been done" {
   set_time_limit(5m)
+  seed = each(0..20)  // Each scene takes seconds.
   play(() => {
     var rng = random.new(seed)
     beam = draw_part(edit rng, 500, hole_odds: rng.below(3), quantity: 100)
@@ -232,18 +258,17 @@ test "the page records a cutting just if it could have been done" (seed: u32) {
     var counts: List<Int> = [100, 0, 0, 0, 0]
     for _ in 0..5 {
       tab = cutting_b1(plant)
-      var pieces = List<cutting.Placed>(), marks = List<Int>(), end = -5
-      for _ in 0..=rng.below(3) {
-        mark = 2 + rng.below(4)
-        start = if is_plain { end + 5 } else { [end + 5, 50 * rng.below(9)][rng.below(2)] }
-        is_turned = rng.below(2) == 0
-        pieces.push(Piece { mark: Mark(mark), start, is_turned }.placed(shapes[mark - 1]))
-        marks.push(mark)
-        end = start + shapes[mark - 1].length
-        if is_plain { add_pieces(tab, mark) } else { add_piece_at(tab, mark, start, is_turned) }
+      pieces = draw_cutting(edit rng, shapes)
+      marks = pieces.map(it => Int(it.mark))
+      for i, piece in pieces {
+        if is_plain {
+          add_pieces(tab, marks[i])
+        } else {
+          add_piece_at(tab, marks[i], piece.start, piece.is_turned)
+        }
       }
 
-      if could_be_cut(shapes[0], pieces) {
+      if is_possible(pieces, shapes) {
         bars = 1 + rng.below(3)
         save(tab, bars)
         counts[0] -= bars

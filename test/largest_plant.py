@@ -60,6 +60,7 @@ def check_searches(person):
     everything = JOBS * MAX_PARTS
     check_search("", everything, range(25))
     check_search("n054321", 1, [54_321])
+    check_search("job: n-054321 ipe-200", 1, [54_321])
     by_length = [job * MAX_PARTS + i for i in range(10) for job in range(JOBS)]
     check_search("part job ipe200", everything, by_length, sort="length", page_size=1000)
 

@@ -86,7 +86,14 @@ pub view RecordDialog(plan: Plan, line: Line, pile: Pile, first_operation: Opera
 }
 
 // `pieces` are those that the worker chose to record, and stay put if the plan then changes.
-pub view CuttingDialog(plan: Plan, line: Line, pile: Pile, pieces: List<Piece>, on.other, on.close) {
+pub view CuttingDialog(
+  plan: Plan,
+  line: Line,
+  pile: Pile,
+  pieces: List<Piece>,
+  on.other,
+  on.close,
+) {
   live decision = calls.deciding_on(pile)
   live shapes = plan.shapes()
   live planned = Operation.cut(pieces)
@@ -153,8 +160,9 @@ pub view CuttingDialog(plan: Plan, line: Line, pile: Pile, pieces: List<Piece>, 
 }
 
 view OperationPicker(reworks: [Batch], edit chosen: Operation) {
-  live offered =
-    [Operation.made] + reworks.map(it => Operation.reworked(it.to.mark)) + [other_cutting, Operation.scrapped]
+  live offered = [Operation.made]
+    + reworks.map(it => Operation.reworked(it.to.mark))
+    + [other_cutting, Operation.scrapped]
 
   <menus.Select aria-label="What was done">
     view label() { {title(@chosen)} }
