@@ -197,6 +197,29 @@ test "a quoted cell may have a line break if it has no separator" {
     == [typed("Joist", 6000, "50, 5950", 6), typed("Post", 5000, quantity: 4)]
 }
 
+// The heading and the joist are two rows, on three lines.
+fn after_a_long_note(lines: [Text], length_heading: Str = "Length") -> Text {
+  first: List<Text> = [
+    "Part|Profile|{length_heading}|Holes|Quantity|Note",
+    `Joist|IPE200|6000||6|"galvanized`,
+    `after drilling"`,
+  ]
+  sheet_of(first + lines)
+}
+
+test "a bad part is named by its row, and a bad quotation mark by its line" {
+  expect read_parts(after_a_long_note(["Post|IPE200|0||4|"])) fails e
+    and e.message.starts_with("Row 3: Enter a length")
+  expect read_parts(after_a_long_note([`"Post|IPE200|5000||4|`])) fails e
+    and e.message == "Line 4 has a quotation mark that's out of place."
+}
+
+test "ditto marks are refused before the heading is read" {
+  dittos: List<Text> = [`Post|IPE200|5000||4|"`, `Tie|IPE200|4000||2|"`]
+  expect read_parts(after_a_long_note(dittos, each("Length", "Length (in)"))) fails e
+    and e.message.starts_with("Line 4 has a cell that begins with a quotation mark")
+}
+
 // Whatever is in the cells, each line was typed as a part, and its length tells which.
 test "a paste gives a part for every row that was typed, or is refused" (seed: u32) {
   var rng = random.new(seed)

@@ -3,7 +3,7 @@ import server/scenarios { wait }
 import ../share/part { typed }
 import ./jobs
 import ./main { play }
-import ./plant { Plant, issued_plant, revised_plant, table_rows }
+import ./plant { Plant, issued_plant, new_plant, revised_plant, table_rows }
 
 with scenarios, test_tabs
 
@@ -22,6 +22,25 @@ test "the register has only issued marks, and can be sorted and searched" {
     expect table_rows(tab) == ["B2 HEA160 3000 Barn: Post"]
     tab.visit("/marks/4")
     expect tab.is_visible("That mark has never been issued.")
+  })
+}
+
+test "equal profiles go by length and equal lengths by mark, and the other way is the reverse" {
+  play(() => {
+    plant = new_plant()
+    plant.paste("A,IPE200,6000,,1\nB,HEA160,4000,,1\nC,IPE200,3000,,1\nD,IPE200,3000,50,1")
+    plant.issue()
+    tab = plant.worker.open_tab("/marks")
+    presses = [
+      ("Profile", "B2 B3 B4 B1"),
+      ("Profile", "B1 B4 B3 B2"),
+      ("Length (mm)", "B3 B4 B2 B1"),
+      ("Length (mm)", "B1 B2 B4 B3"),
+    ]
+    for (heading, marks) in presses {
+      tab.click(heading)
+      expect tab.texts(css("tbody .mark")).join(" ") == marks
+    }
   })
 }
 

@@ -143,6 +143,72 @@ test "on a bar with holes, the worker says where each piece lay, and which way r
   })
 }
 
+fn options(tab: BrowserTab) -> List<Text> { tab.texts(css("dialog [role=option]")) }
+
+test "other pieces are picked from scratch, and stay while the worker looks at other work" {
+  play(() => {
+    plant = split_plant(typed("Beam", 12_000, "50, 11950", quantity: 2), [
+      typed("Post", 3000, profile: "HEA160"),
+      typed("Half", 5990, "50", quantity: 4),
+    ])
+    plant.issue()
+    tab = shop_tab(plant)
+    tab.click("Record B1 cut into 2 × B3")
+    tab.click("B3 from 0 to 5990 mm")
+    tab.click("It gave other pieces")
+    expect tab.count(css(".lot")) == 0
+
+    (half, post) = ("B3: IPE200, 5990 mm, a hole at 50", "B2: HEA160, 3000 mm, no holes")
+    tab.click("Add a piece")
+    expect options(tab) == [Text(half), Text(post)]
+    tab.type("Add a piece", "ipe 200")
+    expect options(tab) == [Text(half)]
+    tab.press("enter")
+    add_pieces(tab, 3)
+    rows = [css(".lot:first-of-type .start"), css(".lot:last-child .start")]
+    expect rows.map(it => tab.value(it)) == ["0", "5995"]
+
+    tab.click("What was done")
+    expect options(tab) == ["Made new", "Reworked into B3", "Cut into pieces", "Scrapped"]
+    tab.click("Scrapped")
+    expect tab.count(css(".lot")) == 0 and tab.is_enabled("Save")
+
+    tab.click("What was done")
+    tab.click("Cut into pieces")
+    expect tab.texts(css(".lot .mark")) == ["B3", "B3"]
+    expect rows.map(it => tab.value(it)) == ["0", "5995"]
+    expect is_refused(
+      tab,
+      "The bar's hole at 11950 mm would be left in the B3 that begins at 5995 mm, or within 20 mm of it.",
+    )
+  })
+}
+
+test "the limit of 9,999 follows what was done, and a mark with none on hand can only be made" {
+  play(() => {
+    plant = split_plant(typed("Beam", 12_000, quantity: 4), [typed("Half", 5900, quantity: 8)])
+    plant.issue()
+    tab = shop_tab(plant)
+    tab.click("Record B1 cut into 2 × B2")
+    tab.click("It gave other pieces")
+    add_pieces(tab, 2)
+    save(tab, 0)
+    expect tab.texts(css(".field-error")) == ["Enter a number of 1 or more."]
+    save(tab, 10_000)
+    expect tab.is_visible("That takes 10000 of B1, but the shop has 4.")
+
+    tab.click("What was done")
+    tab.click("Scrapped")
+    save(tab, 10_000)
+    expect tab.texts(css(".field-error")) == ["Enter a number from 1 to 9999."]
+    expect plant.counts() == [4, 0]
+
+    tab.click("Cancel")
+    tab.click("Record B2 made")
+    expect tab.is_visible("The plan calls for 0.") and not tab.is_visible("What was done")
+  })
+}
+
 test "a number that can't be read stops the record" {
   play(() => {
     plant = split_plant(typed("Beam", 12_000, "50"), [typed("Stub", 300)])

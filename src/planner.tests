@@ -64,6 +64,37 @@ test "in a tie, the shorter bar takes the longer piece, which leaves the other r
   expect moves(planned) == ["1 B2 to B3"] and new_steel(planned) == 0
 }
 
+test "in a tie, the shortest bars choose first, and take the longest pieces that they can" {
+  planned = plan([
+    tally(1, bar(6000), on_hand: 3),
+    tally(2, bar(6100), on_hand: 2),
+    tally(3, bar(5000), needed: 3),
+    tally(4, bar(5100), needed: 2),
+  ])
+
+  expect moves(planned) == ["1 B1 to B3", "2 B1 to B4", "2 B2 to B3"]
+}
+
+test "of two equally long pieces, a bar becomes the one whose hole is nearer its end" {
+  planned = plan([
+    tally(1, bar(6000), on_hand: 1),
+    tally(2, bar(5000, [200]), needed: 1),
+    tally(3, bar(5000, [100]), needed: 1),
+  ])
+
+  expect moves(planned) == ["1 B1 to B3"]
+}
+
+test "of two equally long bars, the one whose hole is further from its end is used" {
+  planned = plan([
+    tally(1, bar(6000, [50]), on_hand: 1),
+    tally(2, bar(6000, [60]), on_hand: 1),
+    tally(3, bar(5000), needed: 1),
+  ])
+
+  expect moves(planned) == ["1 B2 to B3"] and planned.lines.map(it => it.scrap) == [1, 0, 0]
+}
+
 // The beams that were made, B1, are now wanted shorter, as B2, along with stubs, B3.
 fn beams_and_stubs(made: Size) -> (List<Text>, Int) {
   planned = plan([

@@ -252,6 +252,16 @@ test "an undo needs every piece of a mark that a bar gave twice" {
   })
 }
 
+test "a refused undo names the first of the cutting's marks that has too few, as they were sent" {
+  play(() => {
+    plant = split_plant(typed("Beam", 12_000), [typed("Long", 7000), typed("Middle", 4000)])
+    plant.issue()
+    plant.record(1, cut_into([(3, 7005), (2, 0)]), 1)
+    for mark in [2, 3] { plant.record(mark, :scrapped, 1) }
+    expect plant.undo(2) fails e and e.message == "That takes 1 of B3, but the shop has 0."
+  })
+}
+
 test "a cutting can be of more bars than any other record" {
   play(() => {
     plant = split_plant(typed("Beam", 12_000, quantity: 9999), [typed("Half", 5900)])
@@ -268,6 +278,28 @@ test "a cutting can be of more bars than any other record" {
     expect plant.counts() == [0, 20_002]
     plant.undo(0)
     expect plant.counts() == [10_001, 0]
+  })
+}
+
+test "impossible work is refused first, then a number, then an old screen, then too few pieces" {
+  play(() => {
+    plant = split_plant(typed("Beam", 12_000, quantity: 4), [typed("Half", 5900, quantity: 8)])
+    plant.issue()
+    stale = plant.seen_pile(1)
+    plant.record(1, :scrapped, 1)
+    refusals: List<(Operation, Count, Str)> = [
+      (:reworked(Mark(1)), 10_000, "B1 can't be cut and drilled into B1."),
+      (:scrapped, 10_000, "Enter a number from 1 to 9999."),
+      (cut_into([(2, 0), (2, 5900)]), 10_000, "overlap"),
+      (cut_into([(2, 0), (2, 5905)]), 10_000, "Someone has just recorded B1"),
+      (:scrapped, 5, "Someone has just recorded B1"),
+    ]
+    for (operation, count, reason) in refusals {
+      expect plant.worker.send(Server.shop.record(stale, operation, count)) fails e
+        and e.message.contains(reason)
+    }
+
+    expect plant.counts() == [3, 0]
   })
 }
 
