@@ -179,6 +179,25 @@ test "a cutting is recorded, undone, and recorded again without a spoiled piece"
   })
 }
 
+test "a reply that comes after Cancel closes the next dialog, unless it's a planned cutting's" {
+  (button, stays_open) =
+    each(("Record B2 made", false), ("Record B1 cut into 1 × B2, 1 × B3", true))
+  play(() => {
+    plant = mixed_plant()
+    tab = shop_tab(plant)
+    tab.click(button)
+    tab.set_network(:lost_reply(1000))
+    save(tab, 1)
+    wait(40s)
+    tab.click("Cancel")
+    wait(1s)
+    tab.click("Record B4 made")
+    tab.set_network(:ok)
+    wait(1m)
+    expect plant.counts()[1] == 1 and tab.is_visible("Save") == stays_open
+  })
+}
+
 test "an open dialog keeps its pieces if the plan changes under it" {
   play(() => {
     plant = mixed_plant()

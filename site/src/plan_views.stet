@@ -1,9 +1,12 @@
-// The pieces of a plan, as the shop sees them and as a checker previews them.
+// The pieces of a plan, as the shop sees them and as a checker previews them. The shop's screen
+// passes a `button` to draw beside each step, which gets the step's mark and operation.
 import ../../share/cutting { Placed }
+import ../../share/mark { Mark }
 import ../../share/part { list_positions }
 import ../../share/plan { Batch, Cutting, Line, Plan, Shapes }
 import ../../share/rework { Rework }
 import ../../share/shape { Shape }
+import ../../share/work { Operation }
 import ./drawing { CuttingDrawing, ReworkDrawing, Thumbnail, describe }
 import ./mark_tag { MarkTag }
 
@@ -49,7 +52,7 @@ fn needs_drilling(planned: Cutting, shapes: Shapes) -> Bool {
 
 fn steel(millimeters: Int) -> Text { "{(F64(millimeters) / 1000.0).to_fixed(1)} m of steel" }
 
-pub view ReworkSection(plan: Plan, buttons: view(Batch), cutting_buttons: view(Cutting)) {
+pub view ReworkSection(plan: Plan, button: view(Mark, Operation)) {
   live shapes = plan.shapes()
 
   if plan.batches.is_empty() and plan.cuttings.is_empty() { return }
@@ -58,7 +61,9 @@ pub view ReworkSection(plan: Plan, buttons: view(Batch), cutting_buttons: view(C
     <div class="batches">
       for planned in plan.cuttings
           key (planned.from.mark, cutting.describe(planned.pieces, bars: 1)) {
-        <CuttingCard planned={planned} shapes={@shapes}>cutting_buttons(planned)</CuttingCard>
+        <CuttingCard planned={planned} shapes={@shapes}>
+          button(planned.from.mark, :cut(planned.pieces))
+        </CuttingCard>
       }
       for batch in plan.batches key (batch.from.mark, batch.to.mark) {
         <article class="card stack batch">
@@ -72,7 +77,7 @@ pub view ReworkSection(plan: Plan, buttons: view(Batch), cutting_buttons: view(C
               </h3>
               <p>"{batch.from.shape.profile}, now {batch.from.shape.length} mm long"</p>
             </hgroup>
-            <div class="end">buttons(batch)</div>
+            <div class="end">button(batch.from.mark, :reworked(batch.to.mark))</div>
           </header>
           <Instructions batch={batch}/>
         </article>
@@ -155,7 +160,7 @@ fn how_to_lay(laid: Shape, is_turned: Bool) -> Text {
   "{lay} it with its {holes} at {list_positions(laid.holes)} mm from the left end."
 }
 
-pub view ScrapSection(plan: Plan, buttons: view(Line)) {
+pub view ScrapSection(plan: Plan, button: view(Mark, Operation)) {
   live lines = plan.lines.filter(line => line.scrap > 0)
 
   if @lines.is_empty() { return }
@@ -172,7 +177,7 @@ pub view ScrapSection(plan: Plan, buttons: view(Line)) {
             <small>{describe(line.design.shape)}</small>
           </div>
           <span class="wide-only"><Thumbnail shape={line.design.shape}/></span>
-          buttons(line)
+          button(line.design.mark, :scrapped)
         </li>
       }
     </ul>

@@ -3,7 +3,7 @@ import browser
 import icons { Icon }
 import ../../share/cutting
 import ../../share/mark { Mark }
-import ../../share/plan { Line }
+import ../../share/plan { Line, Plan }
 import ../../share/sheet
 import ../../share/work { Operation }
 import ../../src/account
@@ -13,7 +13,7 @@ import ./job_layout { JobLayout }
 import ./lines_table { LinesTable }
 import ./mark_tag { MarkTag }
 import ./plan_views { ReworkSection, ScrapSection, Totals }
-import ./record_dialog { CuttingDialog, RecordDialog, other_cutting }
+import ./record_dialog { RecordDialog }
 
 view ShopScreen(job: Text) at "/jobs/{job}" in JobLayout {
   live me = await Server.account.me()
@@ -22,43 +22,40 @@ view ShopScreen(job: Text) at "/jobs/{job}" in JobLayout {
   live may_record = @me.allowed.has(:record)
   var recording: (Mark, Operation)? = none
 
-  fn download() {
-    Files.download(File([sheet.write_lines(@plan.lines)], "work-revision-{@worklist.revision}.csv"))
-  }
-
   if @worklist.revision == 0 {
     <p class="empty">"The shop's work appears here once a checker has issued the parts list."</p>
     return
   }
 
-  <Totals plan={@plan}/>
-  <ReworkSection plan={@plan}>
-    view buttons(batch) {
+  <WorkToDo plan={@plan} revision={@worklist.revision} has_buttons={@may_record}>
+    view button(mark, operation) {
       if @may_record {
-        <RecordButton
-          mark={batch.from.mark}
-          operation={:reworked(batch.to.mark)}
-          on.open={@recording = value}
-        />
+        <RecordButton mark={mark} operation={operation} on.click={@recording = (mark, operation)}/>
       }
     }
-    view cutting_buttons(planned) {
-      if @may_record {
-        <RecordButton
-          mark={planned.from.mark}
-          operation={:cut(planned.pieces)}
-          on.open={@recording = value}
-        />
-      }
-    }
-  </ReworkSection>
-  <ScrapSection plan={@plan}>
-    view buttons(line) {
-      if @may_record {
-        <RecordButton mark={line.design.mark} operation={:scrapped} on.open={@recording = value}/>
-      }
-    }
-  </ScrapSection>
+  </WorkToDo>
+  if @recording is some((mark, operation))
+      and @plan.lines.first_where(it => it.design.mark == mark) is some(line)
+      and @worklist.piles.first_where(it => it.mark == mark) is some(pile) {
+    <RecordDialog
+      plan={@plan}
+      line={line}
+      pile={pile}
+      opened_for={operation}
+      on.close={@recording = none}
+    />
+  }
+}
+
+// Draws `button` beside each thing that could be recorded.
+view WorkToDo(plan: Plan, revision: Int, has_buttons: Bool, button: view(Mark, Operation)) {
+  fn download() {
+    Files.download(File([sheet.write_lines(plan.lines)], "work-revision-{revision}.csv"))
+  }
+
+  <Totals plan={plan}/>
+  <ReworkSection plan={plan} button={button}/>
+  <ScrapSection plan={plan} button={button}/>
   <section>
     <header class="row">
       <h2>"Keep and make"</h2>
@@ -66,44 +63,14 @@ view ShopScreen(job: Text) at "/jobs/{job}" in JobLayout {
         <Icon name={icons.download}/>"Download"
       </button>
     </header>
-    <LinesTable lines={@plan.lines.filter(line => line.needed > 0)} has_actions={@may_record}>
-      view actions(line) {
-        <RecordButton mark={line.design.mark} operation={:made} on.open={@recording = value}/>
-      }
+    <LinesTable lines={plan.lines.filter(line => line.needed > 0)} has_actions={has_buttons}>
+      view actions(line) { button(line.design.mark, :made) }
     </LinesTable>
   </section>
-  <EarlierMarks lines={@plan.lines.filter(line => line.needed == 0)}>
-    view buttons(line) {
-      if @may_record {
-        <RecordButton mark={line.design.mark} operation={:made} on.open={@recording = value}/>
-      }
-    }
-  </EarlierMarks>
-  if @recording is some((mark, operation))
-      and @plan.lines.first_where(it => it.design.mark == mark) is some(line)
-      and @worklist.piles.first_where(it => it.mark == mark) is some(pile) {
-    if operation is :cut(pieces) and operation != other_cutting {
-      <CuttingDialog
-        plan={@plan}
-        line={line}
-        pile={pile}
-        pieces={pieces}
-        on.other={@recording = (mark, other_cutting)}
-        on.close={@recording = none}
-      />
-    } else {
-      <RecordDialog
-        plan={@plan}
-        line={line}
-        pile={pile}
-        first_operation={operation}
-        on.close={@recording = none}
-      />
-    }
-  }
+  <EarlierMarks lines={plan.lines.filter(line => line.needed == 0)} button={button}/>
 }
 
-view RecordButton(mark: Mark, operation: Operation, on.open: (Mark, Operation)) {
+view RecordButton(mark: Mark, operation: Operation, on.click) {
   live done: Text = match operation {
     :made => "made"
     :reworked(into) => "reworked into {into.label()}"
@@ -111,12 +78,10 @@ view RecordButton(mark: Mark, operation: Operation, on.open: (Mark, Operation)) 
     :cut(pieces) => "cut into {cutting.describe(pieces, bars: 1)}"
   }
 
-  <button aria-label="Record {mark.label()} {@done}" on.click={on.open((mark, operation))}>
-    "Record"
-  </button>
+  <button aria-label="Record {mark.label()} {@done}" on.click={on.click()}>"Record"</button>
 }
 
-view EarlierMarks(lines: List<Line>, buttons: view(Line)) {
+view EarlierMarks(lines: List<Line>, button: view(Mark, Operation)) {
   if lines.is_empty() { return }
   <details>
     <summary>"Marks that are no longer on the list"</summary>
@@ -128,7 +93,7 @@ view EarlierMarks(lines: List<Line>, buttons: view(Line)) {
         <li>
           <MarkTag mark={line.design.mark}/>
           <div>"{line.on_hand} on hand"<small>{describe(line.design.shape)}</small></div>
-          buttons(line)
+          button(line.design.mark, :made)
         </li>
       }
     </ul>
