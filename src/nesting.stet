@@ -20,7 +20,7 @@ pub fn fill(
   batch: Batch,
   fitting: [Size],
   edit shortages: List<Shortage>,
-  most_pieces: Int,
+  pieces_per_bar: Int,
 ) -> List<Cutting> {
   if fitting.all(at => shortages[at].count == 0) { return [] }
   bar = batch.from.shape
@@ -32,7 +32,7 @@ pub fn fill(
     var nest = popped
     while nest.tried < fitting.size {
       edit shortage = shortages[fitting[nest.tried]]
-      if nest.take_all(bar, edit shortage, most_pieces) is some(others) { waiting.push(others) }
+      if nest.take_all(bar, edit shortage, pieces_per_bar) is some(others) { waiting.push(others) }
       nest.tried += 1
     }
 
@@ -51,9 +51,9 @@ data Nest { count: Size, pieces: List<Piece> = [], offcuts: List<Placed>, tried:
 
 // Adds pieces of one mark until there's no more room or need. If the last of them are too few to go
 // round, this keeps the bars that get one, and returns the others.
-fn Nest.take_all(edit self, bar: Shape, edit shortage: Shortage, most_pieces: Int) -> Nest? {
+fn Nest.take_all(edit self, bar: Shape, edit shortage: Shortage, pieces_per_bar: Int) -> Nest? {
   var others: Nest? = none, at = 0
-  while shortage.count > 0 and @pieces.size < most_pieces and at < @offcuts.size {
+  while shortage.count > 0 and @pieces.size < pieces_per_bar and at < @offcuts.size {
     steps = rework.find(@offcuts[at].shape, shortage.design.shape) else {
       at += 1
       continue

@@ -132,13 +132,13 @@ fn spare_bars(planned: Plan) -> List<(Shape, List<Placed>)> {
 }
 
 // Whether a piece fits anywhere, once pieces that add up to less than it have been taken out.
-fn could_gain(whole: Shape, pieces: [Placed], wanted: Shape, most_pieces: Int) -> Bool {
+fn could_gain(whole: Shape, pieces: [Placed], wanted: Shape, pieces_per_bar: Int) -> Bool {
   for shape in [copy wanted, wanted.turned()] {
     for start in 0..=whole.length - shape.length {
       added = Placed { start, shape }
       var staying = pieces.filter(it => it.end() + 5 <= start or added.end() + 5 <= it.start)
       staying.sort_by(it => -it.shape.length)
-      staying.truncate(most_pieces - 1)
+      staying.truncate(pieces_per_bar - 1)
       lost = pieces.sum(it => Int(it.shape.length)) - staying.sum(it => Int(it.shape.length))
       if lost < shape.length and could_be_cut(whole, staying + [added]) { return true }
     }
@@ -151,12 +151,12 @@ test "no piece is made new that a spare bar has room for, or could give in place
   seed: u32,
 ) {
   var rng = random.new(seed)
-  most_pieces = [2, 3, 100, 100][rng.below(4)]
-  planned = planner.plan(split_job(edit rng), pieces_per_bar: most_pieces)
+  pieces_per_bar = [2, 3, 100, 100][rng.below(4)]
+  planned = planner.plan(split_job(edit rng), pieces_per_bar: pieces_per_bar)
   for (whole, pieces) in spare_bars(planned) {
-    expect pieces.size <= most_pieces and (pieces.is_empty() or could_be_cut(whole, pieces))
+    expect pieces.size <= pieces_per_bar and (pieces.is_empty() or could_be_cut(whole, pieces))
     for line in planned.lines {
-      expect line.make == 0 or not could_gain(whole, pieces, line.design.shape, most_pieces)
+      expect line.make == 0 or not could_gain(whole, pieces, line.design.shape, pieces_per_bar)
     }
   }
 }

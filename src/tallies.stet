@@ -72,6 +72,7 @@ pub spec fn is_plan_for(plan: Plan, db: State, job_id: Str, parts: [MarkedPart])
     })
     and planner.has_sound_batches(plan)
     and planner.has_sound_cuttings(plan)
+    and planner.lines_add_up_rework(plan)
 }
 
 spec fn is_on_job(mark: Mark, db: State, job_id: Str, parts: [MarkedPart]) -> Bool {
