@@ -1,9 +1,8 @@
 import test_tabs { css }
 import server/scenarios { wait }
 import ../share/part { typed }
-import ./jobs
 import ./main { play }
-import ./plant { Plant, issued_plant, revised_plant, split_plant, table_rows }
+import ./plant { issued_plant, revised_plant, replaced_plant, table_rows }
 
 with scenarios, test_tabs
 
@@ -36,8 +35,8 @@ test "a checker sees each change and what it would cost, and then issues the lis
 test "a tie goes the same way for the shop as in the preview, though another job had the marks" {
   play(() => {
     (near, far) = (typed("Near", 5000, "100"), typed("Far", 5000, "200"))
-    plant = split_plant(typed("Beam", 6000), [far, near])
-    depot = Plant { ..plant, job: plant.drafter.send(Server.jobs.add("Depot")) }
+    plant = replaced_plant([typed("Beam", 6000)], [far, near])
+    depot = plant.add_job("Depot")
     depot.add(near)
     depot.add(far)
     depot.issue()

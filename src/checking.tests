@@ -50,7 +50,7 @@ test "a mark stays with its shape through changes, removal and a restart" {
 test "a mark means the same shape on every job" {
   play(() => {
     barn = new_plant()
-    depot = Plant { ..barn, job: barn.drafter.send(Server.jobs.add("Depot")) }
+    depot = barn.add_job("Depot")
     barn.add(typed("Joist", 6000))
     depot.add(typed("Post", 3000))
     depot.add(typed("Rafter", 6000))
@@ -109,7 +109,7 @@ test "a change that races with an issue never reaches the shop unseen" {
 test "two jobs that are issued at once agree on the marks of their new shapes" {
   play(() => {
     barn = new_plant()
-    depot = Plant { ..barn, job: barn.drafter.send(Server.jobs.add("Depot")) }
+    depot = barn.add_job("Depot")
     barn.paste("Joist,IPE200,6000,50,1\nPost,IPE200,3000,,1")
     depot.paste("Post,IPE200,3000,,1\nRafter,IPE200,6000,5950,1")
     issuing = [barn.seen_draft(), depot.seen_draft()].map(seen => Server.checking.issue(seen, ""))

@@ -4,14 +4,9 @@ import server/scenarios { kill, start, wait }
 import ../share/part { typed }
 import ./main { play }
 import ./people { invited }
-import ./plant { Plant, cut_into, mixed_plant, split_plant }
+import ./plant { Plant, halved_plant, mixed_plant, replaced_plant }
 
 with scenarios, test_tabs
-
-// Four beams have been made, and the draft splits them in two.
-fn halved_plant() -> Plant {
-  split_plant(typed("Beam", 12_000, quantity: 4), [typed("Half", 5900, quantity: 8)])
-}
 
 fn steps_for_halves(mark: Str) -> List<Text> {
   [
@@ -21,8 +16,6 @@ fn steps_for_halves(mark: Str) -> List<Text> {
     "Check each piece's length, and mark it.",
   ]
 }
-
-fn shop_tab(plant: Plant) -> BrowserTab { plant.worker.open_tab("/jobs/{plant.job}") }
 
 test "the checker, the shop and its download all have four beams cut into eight halves" {
   play(() => {
@@ -40,7 +33,7 @@ test "the checker, the shop and its download all have four beams cut into eight 
     expect desk.texts(css(".drawing text")) == ["12000", "2 × New 1"]
 
     plant.issue()
-    tab = shop_tab(plant)
+    tab = plant.shop_tab()
     expect tab.texts(css(".totals div")) == totals
     expect tab.texts(css(".batch h3")) == ["4 × B1 into 2 pieces each"]
     expect tab.texts(css(".steps li")) == steps_for_halves("B2")
@@ -55,11 +48,12 @@ test "the checker, the shop and its download all have four beams cut into eight 
 
 test "a bar is drawn whole, and each piece is drilled from its own left end as it lies" {
   play(() => {
-    plant = split_plant(typed("Beam", 10_000, "50, 5000, 9900"), [
-      typed("Long", 4000, "50, 400"), typed("Short", 3000, "100, 1000"),
-    ])
+    plant = replaced_plant(
+      [typed("Beam", 10_000, "50, 5000, 9900")],
+      [typed("Long", 4000, "50, 400"), typed("Short", 3000, "100, 1000")],
+    )
     plant.issue()
-    tab = shop_tab(plant)
+    tab = plant.shop_tab()
     expect tab.texts(css(".totals .rework")) == ["Rework 1 bar gives 2 pieces shorten 1, drill 1"]
     expect tab.texts(css(".batch h3")) == ["1 × B1 into 2 pieces"]
     expect tab.texts(css(".steps li")) == [
@@ -82,21 +76,24 @@ test "a bar is drawn whole, and each piece is drilled from its own left end as i
 
 test "a bar with 100 marks has a label for each" {
   play(() => {
-    plant = split_plant(typed("Beam", 20_000), [])
+    plant = replaced_plant([typed("Beam", 20_000)], [])
     plant.paste(List.filled_by(100, i => "Block {i},IPE200,{199 - i},,1").join("\n"))
     plant.issue()
-    expect shop_tab(plant).texts(css(".drawing .label")) == List.filled_by(100, i => "B{i + 2}")
+    expect plant.shop_tab().texts(css(".drawing .label")) == List.filled_by(100, i => "B{i + 2}")
   })
 }
 
 test "bars that give one piece are shown beside those that give several, and the totals have both" {
   play(() => {
-    plant = split_plant(typed("Beam", 12_000, "50, 11950", quantity: 12), [
-      typed("Shorter", 11_800, "50, 120, 11680, 11750", quantity: 10),
-      typed("Stub", 300, "50", quantity: 10),
-    ])
+    plant = replaced_plant(
+      [typed("Beam", 12_000, "50, 11950", quantity: 12)],
+      [
+        typed("Shorter", 11_800, "50, 120, 11680, 11750", quantity: 10),
+        typed("Stub", 300, "50", quantity: 10),
+      ],
+    )
     plant.issue()
-    tab = shop_tab(plant)
+    tab = plant.shop_tab()
     expect tab.texts(css(".batch h3")) == ["2 × B1 into 5 pieces each", "10 × B1 into B2"]
     expect tab.texts(css(".totals .rework"))
       == ["Rework 12 bars give 20 pieces shorten 12, drill 12"]
@@ -119,7 +116,7 @@ test "three bars are recorded in one go, and a workmate who still sees four is r
     plant = halved_plant()
     plant.issue()
     expect plant.drafter.open_tab("/jobs/{plant.job}").count(css(".batch button")) == 0
-    (tab, workmate) = (shop_tab(plant), invited("sue", :shop).0.open_tab("/jobs/{plant.job}"))
+    (tab, workmate) = (plant.shop_tab(), invited("sue", :shop).0.open_tab("/jobs/{plant.job}"))
     workmate.click("Record B1 cut into 2 × B2")
     workmate.set_network(:offline)
 
@@ -145,7 +142,7 @@ test "three bars are recorded in one go, and a workmate who still sees four is r
 test "a cutting is recorded, undone, and recorded again without a spoiled piece" {
   play(() => {
     plant = mixed_plant()
-    tab = shop_tab(plant)
+    tab = plant.shop_tab()
     tab.click("Record B1 cut into 1 × B2, 1 × B3")
     save(tab, 1)
     plant.record(3, :scrapped, 1)
@@ -175,7 +172,7 @@ test "a cutting is recorded, undone, and recorded again without a spoiled piece"
     kill()
     start([])
     expect plant.counts() == [0, 1, 0, 0] and log_of(plant)[0] == "Cut 1 × B1 into 1 × B2"
-    expect shop_tab(plant).texts(css(".totals .make")) == ["Make new 3 7.0 m of steel"]
+    expect plant.shop_tab().texts(css(".totals .make")) == ["Make new 3 7.0 m of steel"]
   })
 }
 
@@ -184,7 +181,7 @@ test "a reply that comes after Cancel closes the next dialog, unless it's a plan
     each(("Record B2 made", false), ("Record B1 cut into 1 × B2, 1 × B3", true))
   play(() => {
     plant = mixed_plant()
-    tab = shop_tab(plant)
+    tab = plant.shop_tab()
     tab.click(button)
     tab.set_network(:lost_reply(1000))
     save(tab, 1)
@@ -201,7 +198,7 @@ test "a reply that comes after Cancel closes the next dialog, unless it's a plan
 test "an open dialog keeps its pieces if the plan changes under it" {
   play(() => {
     plant = mixed_plant()
-    tab = shop_tab(plant)
+    tab = plant.shop_tab()
     tab.click("Record B1 cut into 1 × B2, 1 × B3")
     plant.record(3, :made, 1)
     wait(2s)

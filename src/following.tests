@@ -1,14 +1,14 @@
 // Recording work as it's planned leaves the rest of the plan alone.
 import random { Rng }
 import server/scenarios
-import ../share/part { TypedPart, typed }
+import ../share/part { typed }
 import ../share/plan { Plan }
 import ../share/shape { bar }
 import ../share/work { Work }
 import ./main { play }
 import ./nesting { split_job }
 import ./planner { Tally, tally, tangled_job }
-import ./plant { Plant, new_plant }
+import ./plant { Plant, replaced_plant }
 import ./shop
 
 // All that a plan tells the shop to do, including where each piece of a cutting lies.
@@ -41,21 +41,6 @@ fn shop_steps(plant: Plant) -> List<Work> {
   steps_of(plant.worker.send(Server.shop.worklist(plant.job)).plan)
 }
 
-// The first parts are issued and made, and then a revision replaces them.
-fn replaced_plant(made: [TypedPart], wanted: [TypedPart]) -> Plant {
-  plant = new_plant()
-  for part in made { plant.add(part) }
-  plant.issue()
-  for i, part in made {
-    plant.record(i + 1, :made, plant.part(part.name).quantity)
-    plant.remove(part.name)
-  }
-
-  for part in wanted { plant.add(part) }
-  plant.issue()
-  plant
-}
-
 // Records a plan's three steps in each order, and undoes them again.
 fn expect_steps_stay(plant: Plant) {
   steps = shop_steps(plant)
@@ -80,6 +65,7 @@ test "a cutting and two reworks stay as they were, in whichever order they're do
       [typed("A", 11_000, "50"), typed("B", 8500, "50, 8450"), typed("C", 9500, "50")],
       [typed("D", 7000, "50", quantity: 2), typed("E", 5000, quantity: 2)],
     )
+    plant.issue()
     expect shop_steps(plant).map(it => it.describe())
       == ["Cut 1 × B1 into 2 × B5", "Reworked 1 × B2 into B4", "Reworked 1 × B3 into B4"]
     expect_steps_stay(plant)
@@ -92,6 +78,7 @@ test "three reworks stay as they were, in whichever order they're done" with sce
       [typed("A", 6000, "50, 5950"), typed("B", 6000, "50", quantity: 2)],
       [typed("C", 5500, "50"), typed("D", 5000, "50"), typed("E", 4500)],
     )
+    plant.issue()
     steps = shop_steps(plant)
     expect steps.size == 3 and steps.all(it => it.operation is :reworked(_))
     expect_steps_stay(plant)

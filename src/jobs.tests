@@ -35,7 +35,7 @@ test "a checker isn't offered a new job, and is refused one" with test_tabs {
 test "the list says where each job stands, and tells only the office about drafts" with test_tabs {
   play(() => {
     plant = revised_plant()
-    _ = plant.drafter.send(Server.jobs.add("Depot"))
+    _ = plant.add_job("Depot")
     expect table_rows(plant.worker.open_tab("/")) == ["Barn Revision 2 11 of 11 Complete"]
     expect table_rows(plant.checker.open_tab("/"))
       == ["Depot Not issued", "Barn Revision 2 11 of 11 Complete Draft has changes"]
@@ -54,7 +54,7 @@ test "a drafter renames a job" with test_tabs {
     tab.click("Rename")
     tab.type("Job name", "Hay barn")
     tab.click("Save")
-    floor = plant.worker.open_tab("/jobs/{plant.job}")
+    floor = plant.shop_tab()
     expect floor.texts(css("h1")) == ["Hay barn"] and not floor.is_visible("Rename")
     expect floor.has_text(css("main > header"), "Revision 1, issued by chris")
   })

@@ -1,9 +1,8 @@
 import test_tabs { css }
 import server/scenarios { wait }
 import ../share/part { typed }
-import ./jobs
 import ./main { play }
-import ./plant { Plant, issued_plant, new_plant, revised_plant, table_rows }
+import ./plant { issued_plant, new_plant, revised_plant, table_rows }
 
 with scenarios, test_tabs
 
@@ -49,7 +48,7 @@ test "a mark that has left a list still shows its shape, and each job that has h
     barn = issued_plant()
     barn.record(1, :made, 4)
     barn.shorten_joists()
-    depot = Plant { ..barn, job: barn.drafter.send(Server.jobs.add("Depot")) }
+    depot = barn.add_job("Depot")
     depot.add(typed("Rafter", 6000, "50, 5950", quantity: 2))
     depot.add(typed("Lintel", 6000, "50, 5950", quantity: 3))
     depot.issue()

@@ -7,25 +7,23 @@ import ../share/mark { Mark }
 import ../share/part { TypedPart, list_positions, typed }
 import ../share/shape { Shape }
 import ./main { play }
-import ./plant { Plant, new_plant, split_plant }
+import ./plant { Plant, halved_plant, new_plant, replaced_plant }
 import ./shop
 
 with scenarios, test_tabs
 
 // Four beams (B1) were to be halved as B2, but a revision has made those B3.
 fn rehalved_plant() -> Plant {
-  plant = split_plant(typed("Beam", 12_000, quantity: 4), [typed("Half", 5900, quantity: 8)])
+  plant = halved_plant()
   plant.issue()
   plant.change(typed("Half", 5950, quantity: 8))
   plant.issue()
   plant
 }
 
-fn shop_tab(plant: Plant) -> BrowserTab { plant.worker.open_tab("/jobs/{plant.job}") }
-
 // Opens the dialog from the row of a mark that has left the list.
 fn cutting_b1(plant: Plant) -> BrowserTab {
-  tab = shop_tab(plant)
+  tab = plant.shop_tab()
   tab.click("Marks that are no longer on the list")
   tab.click("Record B1 made")
   tab.click("What was done")
@@ -61,7 +59,7 @@ fn log_of(plant: Plant) -> List<Text> {
 test "a plain bar's cutting is recorded with no positions after it has left the plan, and undone" {
   play(() => {
     plant = rehalved_plant()
-    tab = shop_tab(plant)
+    tab = plant.shop_tab()
     tab.resize(390, 800)
     tab.click("Record B1 cut into 2 × B3")
     tab.click("It gave other pieces")
@@ -112,7 +110,7 @@ test "a plain bar can give several marks, but no more steel or bars than there a
 
 test "on a bar with holes, the worker says where each piece lay, and which way round" {
   play(() => {
-    plant = split_plant(typed("Beam", 12_000, "50, 11950"), [typed("Half", 5990, "50", 2)])
+    plant = replaced_plant([typed("Beam", 12_000, "50, 11950")], [typed("Half", 5990, "50", 2)])
     plant.issue()
     plant.change(typed("Half", 5990, quantity: 2))
     plant.issue()
@@ -147,12 +145,12 @@ fn options(tab: BrowserTab) -> List<Text> { tab.texts(css("dialog [role=option]"
 
 test "other pieces are picked from scratch, and stay while the worker looks at other work" {
   play(() => {
-    plant = split_plant(typed("Beam", 12_000, "50, 11950", quantity: 2), [
-      typed("Post", 3000, profile: "HEA160"),
-      typed("Half", 5990, "50", quantity: 4),
-    ])
+    plant = replaced_plant(
+      [typed("Beam", 12_000, "50, 11950", quantity: 2)],
+      [typed("Post", 3000, profile: "HEA160"), typed("Half", 5990, "50", quantity: 4)],
+    )
     plant.issue()
-    tab = shop_tab(plant)
+    tab = plant.shop_tab()
     tab.click("Record B1 cut into 2 × B3")
     tab.click("B3 from 0 to 5990 mm")
     tab.click("It gave other pieces")
@@ -186,9 +184,9 @@ test "other pieces are picked from scratch, and stay while the worker looks at o
 
 test "the limit of 9,999 follows what was done, and a mark with none on hand can only be made" {
   play(() => {
-    plant = split_plant(typed("Beam", 12_000, quantity: 4), [typed("Half", 5900, quantity: 8)])
+    plant = halved_plant()
     plant.issue()
-    tab = shop_tab(plant)
+    tab = plant.shop_tab()
     tab.click("Record B1 cut into 2 × B2")
     tab.click("It gave other pieces")
     add_pieces(tab, 2)
@@ -211,7 +209,7 @@ test "the limit of 9,999 follows what was done, and a mark with none on hand can
 
 test "a number that can't be read stops the record" {
   play(() => {
-    plant = split_plant(typed("Beam", 12_000, "50"), [typed("Stub", 300)])
+    plant = replaced_plant([typed("Beam", 12_000, "50")], [typed("Stub", 300)])
     plant.issue()
     tab = cutting_b1(plant)
     add_piece_at(tab, 2, 100)
@@ -234,7 +232,7 @@ test "any of the job's other marks can be picked, even from a long list or for a
     plant.add(typed("Brace", 500, profile: "L50X5"))
     plant.issue()
     plant.record(1, :made, 1)
-    tab = shop_tab(plant)
+    tab = plant.shop_tab()
     tab.click("Record B1 made")
     tab.click("What was done")
     tab.click("Cut into pieces")
@@ -311,7 +309,7 @@ test "the page records a cutting just if it could have been done" {
     var rng = random.new(seed)
     beam = draw_part(edit rng, 500, hole_odds: rng.below(3), quantity: 100)
     wanted = [100, 150, 245, 250].map(length => draw_part(edit rng, length, hole_odds: 4))
-    plant = split_plant(beam, wanted)
+    plant = replaced_plant([beam], wanted)
     plant.issue()
     if rng.below(2) == 0 {
       for part in wanted { plant.remove(part.name) }

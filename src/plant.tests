@@ -47,24 +47,32 @@ pub fn revised_plant() -> Plant {
   plant
 }
 
-// The shop has made all of these beams, as B1, and the draft now has other parts in their place.
-pub fn split_plant(beams: TypedPart, wanted: [TypedPart]) -> Plant {
+// The shop has made all of the first parts, as B1 and so on, and the draft now has the others in
+// their place.
+pub fn replaced_plant(made: [TypedPart], wanted: [TypedPart]) -> Plant {
   plant = new_plant()
-  plant.add(beams)
+  for part in made { plant.add(part) }
   plant.issue()
-  plant.record(1, :made, plant.part(beams.name).quantity)
-  plant.remove(beams.name)
+  for i, part in made {
+    plant.record(i + 1, :made, plant.part(part.name).quantity)
+    plant.remove(part.name)
+  }
+
   for part in wanted { plant.add(part) }
   plant
 }
 
+// Four plain 12000 (B1) have been made, and the draft splits them into eight 5900.
+pub fn halved_plant() -> Plant {
+  replaced_plant([typed("Beam", 12_000, quantity: 4)], [typed("Half", 5900, quantity: 8)])
+}
+
 // A plain 12000 (B1) is on hand, and a 7000 (B2), a 4000 (B3) and two 1500 (B4) have been issued.
 pub fn mixed_plant() -> Plant {
-  plant = split_plant(typed("Beam", 12_000), [
-    typed("Long", 7000),
-    typed("Middle", 4000),
-    typed("Short", 1500, quantity: 2),
-  ])
+  plant = replaced_plant(
+    [typed("Beam", 12_000)],
+    [typed("Long", 7000), typed("Middle", 4000), typed("Short", 1500, quantity: 2)],
+  )
   plant.issue()
   plant
 }
@@ -151,6 +159,8 @@ pub fn Plant.undo(self, from_newest: Size) {
 pub fn Plant.counts(self) -> List<Int> {
   @worker.send(Server.shop.worklist(@job)).plan.lines.map(line => Int(line.on_hand))
 }
+
+pub fn Plant.shop_tab(self) -> BrowserTab { @worker.open_tab("/jobs/{@job}") }
 
 // Each row of the table on the screen, with one space between its words.
 pub fn table_rows(tab: BrowserTab) -> List<Text> { tab.texts(css("tbody tr")) }

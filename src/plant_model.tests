@@ -252,7 +252,7 @@ test "the server agrees with a plain model of the plant" (seed: u32) with scenar
   set_time_limit(5m)
   play(() => {
     barn = new_plant()
-    depot = Plant { ..barn, job: barn.drafter.send(Server.jobs.add("Depot")) }
+    depot = barn.add_job("Depot")
     var rng = random.new(seed), register = List<Bar>()
     var models = [model_of("Barn", barn), model_of("Depot", depot)]
     for _ in 0..80 {

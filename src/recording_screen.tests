@@ -17,7 +17,7 @@ fn save(tab: BrowserTab, count: Int) {
 test "a worker makes joists, hears of a revision, and reworks them" {
   play(() => {
     plant = issued_plant()
-    tab = plant.worker.open_tab("/jobs/{plant.job}")
+    tab = plant.shop_tab()
     tab.click("Record B1 made")
     expect tab.is_visible("The plan calls for 6.")
     save(tab, 4)
@@ -44,7 +44,7 @@ test "a worker records pieces of a mark that has left the list, and scraps the e
   play(() => {
     plant = issued_plant()
     plant.shorten_joists()
-    tab = plant.worker.open_tab("/jobs/{plant.job}")
+    tab = plant.shop_tab()
     tab.click("Marks that are no longer on the list")
     tab.click("Record B1 made")
     save(tab, 8)
@@ -64,7 +64,7 @@ test "a spoiled piece is scrapped, and has to be made again" {
   play(() => {
     plant = issued_plant()
     plant.record(1, :made, 6)
-    tab = plant.worker.open_tab("/jobs/{plant.job}")
+    tab = plant.shop_tab()
     tab.click("Record B1 made")
     tab.click("What was done")
     tab.click("Scrapped")
@@ -76,7 +76,7 @@ test "a spoiled piece is scrapped, and has to be made again" {
 test "a worker is stopped once if a workmate has just recorded the same mark" {
   play(() => {
     plant = issued_plant()
-    tab = plant.worker.open_tab("/jobs/{plant.job}")
+    tab = plant.shop_tab()
     tab.click("Record B1 made")
     plant.record(1, :made, 2)
     wait(2s)
@@ -91,7 +91,7 @@ test "a screen that missed four pieces being made and then reworked can't record
   play(() => {
     plant = issued_plant()
     plant.shorten_joists()
-    tab = plant.worker.open_tab("/jobs/{plant.job}")
+    tab = plant.shop_tab()
     tab.click("Marks that are no longer on the list")
     tab.click("Record B1 made")
     tab.set_network(:offline)
@@ -112,7 +112,7 @@ test "a screen that missed four pieces being made and then reworked can't record
 test "pieces are counted once, whatever the network does" {
   play(() => {
     plant = issued_plant()
-    tab = plant.worker.open_tab("/jobs/{plant.job}")
+    tab = plant.shop_tab()
     tab.click("Record B1 made")
     tab.set_network(each(:lost_request(1), :lost_reply(1), :repeat(5s)))
     save(tab, 2)

@@ -3,8 +3,7 @@ import server/scenarios
 import ../share/cutting { Piece }
 import ../share/part { typed }
 import ./main { play }
-import ./plant { Plant, cut_into, issued_plant, mixed_plant, split_plant }
-import ./jobs
+import ./plant { Plant, cut_into, halved_plant, issued_plant, mixed_plant, replaced_plant }
 import ./revisions
 
 with scenarios
@@ -137,7 +136,7 @@ test "only the shop records or undoes work" {
 test "jobs that share a mark keep their own pieces, logs and revisions" {
   play(() => {
     barn = issued_plant()
-    depot = Plant { ..barn, job: barn.drafter.send(Server.jobs.add("Depot")) }
+    depot = barn.add_job("Depot")
     depot.add(typed("Rafter", 6000, "50, 5950"))
     depot.issue()
     depot.record(1, :made, 5)
@@ -178,7 +177,7 @@ test "a cutting that couldn't have been done is refused, with the reason" {
       and e.message == "That takes 2 of B1, but the shop has 1."
 
     // B5 is the plant's, but another job's.
-    depot = Plant { ..plant, job: plant.drafter.send(Server.jobs.add("Depot")) }
+    depot = plant.add_job("Depot")
     depot.add(typed("Stub", 300))
     depot.issue()
     for mark in [5, 6, -1] {
@@ -206,7 +205,7 @@ test "a cutting that isn't the plan's is taken, with its pieces in any order" {
 
 test "the server goes by which way round each piece lies" {
   play(() => {
-    plant = split_plant(typed("Beam", 12_000, "50, 11950"), [typed("Half", 5990, "50")])
+    plant = replaced_plant([typed("Beam", 12_000, "50, 11950")], [typed("Half", 5990, "50")])
     plant.issue()
     expect plant.record(1, cut_into([(2, 0), (2, 6010)]), 1) fails e and e.kind is :invalid
     plant.record(
@@ -254,7 +253,7 @@ test "an undo needs every piece of a mark that a bar gave twice" {
 
 test "a refused undo names the first of the cutting's marks that has too few, as they were sent" {
   play(() => {
-    plant = split_plant(typed("Beam", 12_000), [typed("Long", 7000), typed("Middle", 4000)])
+    plant = replaced_plant([typed("Beam", 12_000)], [typed("Long", 7000), typed("Middle", 4000)])
     plant.issue()
     plant.record(1, cut_into([(3, 7005), (2, 0)]), 1)
     for mark in [2, 3] { plant.record(mark, :scrapped, 1) }
@@ -264,7 +263,7 @@ test "a refused undo names the first of the cutting's marks that has too few, as
 
 test "a cutting can be of more bars than any other record" {
   play(() => {
-    plant = split_plant(typed("Beam", 12_000, quantity: 9999), [typed("Half", 5900)])
+    plant = replaced_plant([typed("Beam", 12_000, quantity: 9999)], [typed("Half", 5900)])
     plant.issue()
     plant.record(1, :made, 2)
     for operation in [Operation.made, :scrapped, :reworked(Mark(2))] {
@@ -283,7 +282,7 @@ test "a cutting can be of more bars than any other record" {
 
 test "impossible work is refused first, then a number, then an old screen, then too few pieces" {
   play(() => {
-    plant = split_plant(typed("Beam", 12_000, quantity: 4), [typed("Half", 5900, quantity: 8)])
+    plant = halved_plant()
     plant.issue()
     stale = plant.seen_pile(1)
     plant.record(1, :scrapped, 1)
@@ -305,7 +304,7 @@ test "impossible work is refused first, then a number, then an old screen, then 
 
 test "of three workers who record the same cutting at once, one gets through" {
   play(() => {
-    plant = split_plant(typed("Beam", 12_000, quantity: 4), [typed("Half", 5900)])
+    plant = replaced_plant([typed("Beam", 12_000, quantity: 4)], [typed("Half", 5900)])
     plant.issue()
     recording = Server.shop.record(plant.seen_pile(1), cut_into([(2, 0), (2, 5905)]), 1)
     simulate(only: [], () => {

@@ -10,7 +10,7 @@ test "after a revision, the shop sees what to keep, rework, scrap and make" {
   play(() => {
     plant = revised_plant()
     plant.issue()
-    tab = plant.worker.open_tab("/jobs/{plant.job}")
+    tab = plant.shop_tab()
     expect tab.texts(css(".totals div")) == [
       "Keep 1 of 15 needed",
       "Rework 7 bars give 7 pieces shorten 5, drill 7",
@@ -57,7 +57,7 @@ test "the checker, the shop and its download all have the beams shortened and th
     expect desk.texts(css(".batch h3")) == ["10 × B1 into New 1"]
 
     plant.issue()
-    tab = plant.worker.open_tab("/jobs/{plant.job}")
+    tab = plant.shop_tab()
     expect tab.texts(css(".totals div")) == totals
     expect tab.texts(css(".steps li")) == [
       "Lay it with its holes at 50, 11950 mm from the left end.",
@@ -85,7 +85,7 @@ test "a piece that's turned and cut at both ends is drawn as it lies" {
     plant.change(typed("Beam", 3000, "100, 1600, 2400"))
     plant.issue()
 
-    tab = plant.worker.open_tab("/jobs/{plant.job}")
+    tab = plant.shop_tab()
     expect tab.texts(css(".steps li")) == [
       "Turn it end for end, and lay it with its holes at 100, 2000, 2800, 3950 mm from the left end.",
       "Cut 400 mm off the left end.",
@@ -107,7 +107,7 @@ test "a job that hasn't been issued has no work, and the shop can't open it" {
     plant = new_plant()
     expect plant.drafter.open_tab("/jobs/{plant.job}")
       .has_text(css(".empty"), "once a checker has issued")
-    expect plant.worker.open_tab("/jobs/{plant.job}").is_visible("There's no such job.")
+    expect plant.shop_tab().is_visible("There's no such job.")
   })
 }
 
@@ -115,7 +115,7 @@ test "the work and the issued list can be downloaded" {
   play(() => {
     plant = revised_plant()
     plant.issue()
-    tab = plant.worker.open_tab("/jobs/{plant.job}")
+    tab = plant.shop_tab()
     tab.click("Download")
     expect tab.downloads()[0].text().lines() == [
       "Mark,Profile,Length,Holes,Needed,On hand,Keep,To rework,Scrap,From rework,Make new",
