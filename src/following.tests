@@ -1,14 +1,13 @@
 // Recording work as it's planned leaves the rest of the plan alone.
-import random { Rng }
+import random
 import server/scenarios
 import ../share/part { typed }
 import ../share/plan { Plan }
-import ../share/shape { bar }
 import ../share/work { Work }
 import ./main { play }
-import ./nesting { split_job }
-import ./planner { Tally, tally, tangled_job }
+import ./planner { Tally }
 import ./plant { Plant, replaced_plant }
+import ./sample_jobs { any_job }
 import ./shop
 
 // All that a plan tells the shop to do, including where each piece of a cutting lies.
@@ -86,29 +85,6 @@ test "three reworks stay as they were, in whichever order they're done" with sce
 }
 
 // ## Any job, followed to its end
-
-// Its bars have so few kinds of holes that many plans are equally good, and some bars give several.
-fn tied_job(edit rng: Rng) -> List<Tally> {
-  most = [1, 3, 9999][rng.below(3)]
-  List.filled_by(4 + rng.below(20), i => {
-    is_made = rng.below(2) == 0
-    length = 500 * (if is_made { 10 + rng.below(15) } else { 2 + rng.below(15) })
-    shape = bar(length, [50, length - 50][..rng.below(3)])
-    count = 1 + rng.below(most)
-    if is_made { tally(i + 1, shape, on_hand: count) } else { tally(i + 1, shape, needed: count) }
-  })
-}
-
-// As in the plant, no two of its marks have one shape.
-fn any_job(edit rng: Rng) -> List<Tally> {
-  job = match rng.below(3) {
-    0 => tied_job(edit rng)
-    1 => split_job(edit rng)
-    else => tangled_job(edit rng, 4 + rng.below(20), most_pieces: [1, 5, 9999][rng.below(3)])
-  }
-
-  Map.of(job, it => (it.design.shape.standard(), it)).values()
-}
 
 fn enter(edit job: List<Tally>, work: Work) {
   for edit it in job {

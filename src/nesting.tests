@@ -1,9 +1,10 @@
-import random { Rng }
+import random
 import ../share/cutting { could_be_cut }
 import ../share/plan { Plan }
 import ../share/rework { fewest_operations }
 import ../share/shape { bar }
-import ./planner { Tally, new_steel, tally }
+import ./planner
+import ./sample_jobs { new_steel, split_job, tally }
 
 // The bars are B1, and the wanted shapes are B2 and so on.
 fn plan_for(made: Shape, on_hand: Size, wanted: [(Shape, Size)]) -> Plan {
@@ -93,27 +94,6 @@ test "the two beams that are left over give all ten stubs" {
 }
 
 // ## Against the rules, tried at every millimeter
-
-// A few long marks are on hand, and shorter ones are wanted. Holes often line up, or nearly do.
-pub fn split_job(edit rng: Rng) -> List<Tally> {
-  (most, grid) = ([2, 5, 9999][rng.below(3)], [5, 10, 15][rng.below(3)])
-  List.filled_by(2 + rng.below(9), i => {
-    is_long = rng.below(3) == 0
-    length = grid * (1 + rng.below(if is_long { 30 } else { 9 })) + Int(rng.below(5) == 0)
-    drawn = List.filled_by(
-      rng.below(if is_long { 6 } else { 3 }),
-      _ => grid * rng.below(length / grid + 1) + Int(rng.below(9) == 0),
-    )
-    holes = Set.of(drawn.filter(it => 0 < it < length)).into_list().sorted()
-    shape = bar(length, holes, profile: if rng.below(12) == 0 { "HEA160" } else { "IPE200" })
-    (many, few) = (rng.below(most + 1), rng.below(2))
-    if is_long {
-      tally(i + 1, shape, needed: few, on_hand: many)
-    } else {
-      tally(i + 1, shape, needed: many * (1 + rng.below(4)), on_hand: few)
-    }
-  })
-}
 
 // What lies in each spare bar, including those that are scrapped.
 fn spare_bars(planned: Plan) -> List<(Shape, List<Placed>)> {

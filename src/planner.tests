@@ -3,19 +3,11 @@ import ../share/mark { Mark }
 import ../share/part { list_positions }
 import ../share/rework { Sketch, fewest_operations }
 import ../share/shape { Shape, bar, max_holes, max_length }
-import ./nesting { split_job }
+import ./sample_jobs { new_steel, split_job, tally, tangled_job }
 import ./state { max_parts, shape_key }
-
-pub fn tally(mark: Int, shape: Shape, needed: Size = 0, on_hand: Size = 0) -> Tally {
-  Tally { design: Design { mark: Mark(mark), shape }, needed, on_hand }
-}
 
 fn moves(planned: Plan) -> List<Text> {
   planned.batches.map(batch => "{batch.count} {batch.from.mark.label()} to {batch.to.mark.label()}")
-}
-
-pub fn new_steel(planned: Plan) -> Int {
-  planned.lines.sum(line => line.make * line.design.shape.length)
 }
 
 expect plan([]) == Plan { lines: [], batches: [], cuttings: [] }
@@ -321,16 +313,6 @@ fn expect_no_better_plan(take marks: List<Tally>, edit rng: random.Rng) {
   expect not can_improve(marks, chosen)
 }
 
-// Its bars are so alike that most spare ones could fill several gaps.
-pub fn tangled_job(edit rng: random.Rng, mark_count: Size, most_pieces: Size) -> List<Tally> {
-  List.filled_by(mark_count, i => {
-    length = 60 + 10 * rng.below(4) + rng.below(2)
-    holes = [10, 20, 40, 50].filter(_ => rng.below(3) == 0)
-    shape = bar(length, holes, profile: if rng.below(8) == 0 { "HEA160" } else { "IPE200" })
-    tally(i + 1, shape, needed: rng.below(most_pieces + 1), on_hand: rng.below(most_pieces + 1))
-  })
-}
-
 // Each made bar can become the wanted bar at its own place in the chain, or the next one. The next
 // takes more work, since that cuts off the holes at its left end, which have to be drilled again.
 fn made_link(place: Int, end_holes: Size) -> Shape {
@@ -344,7 +326,7 @@ fn wanted_link(place: Int, previous: Int, length: Int) -> Shape {
 
 test "the search for a better plan agrees with trying every way" (seed: u32) {
   var rng = random.new(seed), chosen = List<Move>()
-  marks = tangled_job(edit rng, 6, most_pieces: 2)
+  marks = tangled_job(edit rng, 6, most_of_each: 2)
   var spare = marks.map(spare_pieces), missing = marks.map(missing_pieces), operations = 0
   for _ in 0..rng.below(100) {
     (from, to) = (rng.below(marks.size), rng.below(marks.size))
@@ -363,8 +345,8 @@ test "the search for a better plan agrees with trying every way" (seed: u32) {
 
 test "no exchange of pieces improves a plan for up to 60 marks" (seed: u32) {
   var rng = random.new(seed)
-  (mark_count, most_pieces) = (10 + rng.below(51), [1, 5, 9999][rng.below(3)])
-  expect_no_better_plan(tangled_job(edit rng, mark_count, most_pieces), edit rng)
+  (mark_count, most_of_each) = (10 + rng.below(51), [1, 5, 9999][rng.below(3)])
+  expect_no_better_plan(tangled_job(edit rng, mark_count, most_of_each), edit rng)
 }
 
 // Gives each of the plan's reworks and cuttings by its shapes, in an order that doesn't depend on
@@ -385,7 +367,7 @@ fn without_marks(planned: Plan) -> List<Text> {
 test "a plan doesn't depend on the shapes' marks, or on their order" (seed: u32) {
   var rng = random.new(seed)
   job = if rng.below(2) == 0 {
-    tangled_job(edit rng, 12, most_pieces: 3)
+    tangled_job(edit rng, 12, most_of_each: 3)
   } else {
     split_job(edit rng)
   }
