@@ -67,6 +67,16 @@ pub fn halved_plant() -> Plant {
   replaced_plant([typed("Beam", 12_000, quantity: 4)], [typed("Half", 5900, quantity: 8)])
 }
 
+// How the plan says to cut one of those beams.
+pub fn steps_for_halves(mark: Str) -> List<Text> {
+  [
+    "Lay it either way round. Measure every cut from the uncut bar's left end.",
+    "{mark} from 0 to 5900 mm, 5900 mm long.",
+    "{mark} from 5905 to 11805 mm, 5900 mm long.",
+    "Check each piece's length, and mark it.",
+  ]
+}
+
 // A plain 12000 (B1) is on hand, and a 7000 (B2), a 4000 (B3) and two 1500 (B4) have been issued.
 pub fn mixed_plant() -> Plant {
   plant = replaced_plant(

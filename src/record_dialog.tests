@@ -1,16 +1,169 @@
-// Recording a cutting that the plan doesn't have, on the shop's screen.
+// Recording work on the shop's screen.
 import random { Rng }
 import test_tabs { BrowserTab, css }
-import server/scenarios { wait }
+import server/scenarios { kill, start, wait }
 import ../share/cutting { Piece, could_be_cut }
 import ../share/mark { Mark }
 import ../share/part { TypedPart, list_positions, typed }
 import ../share/shape { Shape }
 import ./main { play }
-import ./plant { Plant, halved_plant, new_plant, replaced_plant }
+import ./people { invited }
+import ./plant {
+  Plant, halved_plant, issued_plant, mixed_plant, new_plant, replaced_plant, steps_for_halves,
+}
 import ./shop
 
 with scenarios, test_tabs
+
+// Keep, rework, scrap and make new.
+fn totals(tab: BrowserTab) -> List<Text> { tab.texts(css(".totals dt + dd")) }
+
+fn save(tab: BrowserTab, count: Int) {
+  tab.type(css("input.count"), "{count}")
+  tab.click("Save")
+}
+
+fn log_of(plant: Plant) -> List<Text> {
+  plant.worker.open_tab("/jobs/{plant.job}/log").texts(css(".log p"))
+}
+
+// ## Making, reworking and scrapping
+
+test "a worker makes joists, hears of a revision, and reworks them" {
+  play(() => {
+    plant = issued_plant()
+    tab = plant.shop_tab()
+    tab.click("Record B1 made")
+    expect tab.is_visible("The plan calls for 6.")
+    save(tab, 4)
+    expect totals(tab) == ["4", "0", "0", "2"]
+
+    plant.shorten_joists()
+    wait(2s)
+    expect totals(tab) == ["0", "4", "0", "2"]
+    tab.click("Record B1 reworked into B2")
+    expect tab.is_visible("The plan calls for 4.")
+    expect tab.texts(css("dialog .drawing text")) == ["−200", "5800", "50", "5750"]
+    save(tab, 3)
+    expect totals(tab) == ["3", "1", "0", "2"] and tab.is_visible("Reworked 3 × B1 into B2")
+
+    tab.click("Record B2 made")
+    expect tab.texts(css("dialog .drawing text")) == ["5800", "50", "5750"]
+    expect tab.is_visible("The plan calls for 2.")
+    expect tab.has_text(css("dialog.roomy"), "3 on hand, 6 needed.")
+    expect tab.has_text(css("dialog .alert"), "Another 1 should come from rework.")
+  })
+}
+
+test "a worker records pieces of a mark that has left the list, and scraps the extra ones" {
+  play(() => {
+    plant = issued_plant()
+    plant.shorten_joists()
+    tab = plant.shop_tab()
+    tab.click("Marks that are no longer on the list")
+    tab.click("Record B1 made")
+    save(tab, 8)
+    expect totals(tab) == ["0", "6", "2", "0"]
+    tab.click("Record B1 scrapped")
+    expect tab.is_visible("The plan calls for 2.")
+    save(tab, 9)
+    expect tab.is_visible("That takes 9 of B1, but the shop has 8.")
+    save(tab, 0)
+    expect tab.is_visible("Enter a number from 1 to 9999.")
+    save(tab, 2)
+    expect totals(tab) == ["0", "6", "0", "0"]
+  })
+}
+
+test "a spoiled piece is scrapped, and has to be made again" {
+  play(() => {
+    plant = issued_plant()
+    plant.record(1, :made, 6)
+    tab = plant.shop_tab()
+    tab.click("Record B1 made")
+    tab.click("What was done")
+    tab.click("Scrapped")
+    save(tab, 1)
+    expect totals(tab) == ["5", "0", "0", "1"]
+  })
+}
+
+test "a drafter can watch the shop's work, but has no buttons for it" {
+  play(() => {
+    plant = issued_plant()
+    tab = plant.drafter.open_tab("/jobs/{plant.job}")
+    expect totals(tab) == ["0", "0", "0", "6"] and not tab.is_visible("Record B1 made")
+  })
+}
+
+// ## The plan's cuttings
+
+test "three bars are recorded in one go, and a workmate who still sees four is refused" {
+  play(() => {
+    plant = halved_plant()
+    plant.issue()
+    expect plant.drafter.open_tab("/jobs/{plant.job}").count(css(".batch button")) == 0
+    (tab, workmate) = (plant.shop_tab(), invited("sue", :shop).0.open_tab("/jobs/{plant.job}"))
+    workmate.click("Record B1 cut into 2 × B2")
+    workmate.set_network(:offline)
+
+    tab.click("Record B1 cut into 2 × B2")
+    expect tab.is_visible("The plan calls for 4.")
+    save(tab, 5)
+    expect tab.is_visible("That takes 5 of B1, but the shop has 4.")
+    save(tab, 0)
+    expect tab.is_visible("Enter a number of 1 or more.")
+    save(tab, 3)
+    expect tab.is_visible("Cut 3 × B1 into 6 × B2") and plant.counts() == [1, 6]
+    expect tab.texts(css(".batch h3")) == ["1 × B1 into 2 pieces"]
+    expect tab.texts(css(".steps li")) == steps_for_halves("B2")
+
+    save(workmate, 1)
+    workmate.set_network(:ok)
+    wait(45s)
+    expect workmate.has_text(css("dialog.roomy"), "Someone has just recorded B1")
+    expect plant.counts() == [1, 6] and log_of(plant) == ["Cut 3 × B1 into 6 × B2", "Made 4 × B1"]
+  })
+}
+
+test "a cutting is recorded, undone, and recorded again without a spoiled piece" {
+  play(() => {
+    plant = mixed_plant()
+    tab = plant.shop_tab()
+    tab.click("Record B1 cut into 1 × B2, 1 × B3")
+    save(tab, 1)
+    plant.record(3, :scrapped, 1)
+
+    tab.click("Shop log")
+    tab.click("Undo: Cut 1 × B1 into 1 × B2, 1 × B3")
+    tab.click("Undo it")
+    expect tab.has_text(css("body"), "That takes 1 of B3, but the shop has 0.")
+    expect plant.counts() == [0, 1, 0, 0]
+    for entry in ["Scrapped 1 × B3", "Cut 1 × B1 into 1 × B2, 1 × B3"] {
+      wait(1s)
+      tab.click("Undo: {entry}")
+      tab.click("Undo it")
+    }
+
+    expect plant.counts() == [1, 0, 0, 0]
+
+    tab.click("Shop work")
+    tab.click("Record B1 cut into 1 × B2, 1 × B3")
+    tab.click("B3 from 7005 to 11005 mm")
+    tab.click("B2 from 0 to 7000 mm")
+    expect tab.is_disabled("Save")
+    tab.click("B2 from 0 to 7000 mm")
+    expect tab.texts(css("dialog .drawing .label")) == ["B2"]
+    save(tab, 1)
+
+    kill()
+    start([])
+    expect plant.counts() == [0, 1, 0, 0] and log_of(plant)[0] == "Cut 1 × B1 into 1 × B2"
+    expect plant.shop_tab().texts(css(".totals .make")) == ["Make new 3 7.0 m of steel"]
+  })
+}
+
+// ## Cuttings whose pieces the worker picks
 
 // Four beams (B1) were to be halved as B2, but a revision has made those B3.
 fn rehalved_plant() -> Plant {
@@ -43,18 +196,11 @@ fn add_piece_at(tab: BrowserTab, mark: Int, start: Int, is_turned: Bool = false)
   if is_turned { tab.click(css(".lot:last-child [type=checkbox]")) }
 }
 
-fn save(tab: BrowserTab, bars: Int) {
-  tab.type(css("input.count"), "{bars}")
-  tab.click("Save")
-}
-
 fn is_refused(tab: BrowserTab, reason: Str) -> Bool {
   tab.texts(css("dialog .alert")) == [Text(reason)] and tab.is_disabled("Save")
 }
 
-fn log_of(plant: Plant) -> List<Text> {
-  plant.worker.open_tab("/jobs/{plant.job}/log").texts(css(".log p"))
-}
+fn options(tab: BrowserTab) -> List<Text> { tab.texts(css("dialog [role=option]")) }
 
 test "a plain bar's cutting is recorded with no positions after it has left the plan, and undone" {
   play(() => {
@@ -140,8 +286,6 @@ test "on a bar with holes, the worker says where each piece lay, and which way r
     expect plant.counts() == [0, 2, 0] and log_of(plant)[0] == "Cut 1 × B1 into 2 × B2"
   })
 }
-
-fn options(tab: BrowserTab) -> List<Text> { tab.texts(css("dialog [role=option]")) }
 
 test "other pieces are picked from scratch, and stay while the worker looks at other work" {
   play(() => {
@@ -248,29 +392,7 @@ test "any of the job's other marks can be picked, even from a long list or for a
   })
 }
 
-test "a worker who has missed a workmate's record, or a revision, is stopped once" {
-  play(() => {
-    plant = rehalved_plant()
-    tab = cutting_b1(plant)
-    add_pieces(tab, 2, count: 2)
-    tab.set_network(:offline)
-    plant.record(1, :scrapped, 1)
-    save(tab, 1)
-    tab.set_network(:ok)
-    wait(45s)
-    expect tab.has_text(css("dialog.roomy"), "Someone has just recorded B1")
-
-    plant.change(typed("Half", 5960, quantity: 8))
-    plant.issue()
-    wait(45s)
-    tab.click("Save")
-    expect tab.has_text(css("dialog.roomy"), "has changed since") and plant.counts() == [3, 0, 0, 0]
-    tab.click("Save")
-    expect plant.counts() == [2, 2, 0, 0]
-  })
-}
-
-// ## Any cutting
+// ## Drawn cuttings, against a plain model
 
 // Its holes are on a 50 mm grid, so that they often line up with another's.
 fn draw_part(edit rng: Rng, length: Int, hole_odds: Int, quantity: Int = 1) -> TypedPart {
@@ -344,5 +466,109 @@ test "the page records a cutting just if it could have been done" {
       expect plant.counts() == counts
       tab.close()
     }
+  })
+}
+
+// ## Old screens and lost replies
+
+test "a worker is stopped once if a workmate has just recorded the same mark" {
+  play(() => {
+    plant = issued_plant()
+    tab = plant.shop_tab()
+    tab.click("Record B1 made")
+    plant.record(1, :made, 2)
+    wait(2s)
+    save(tab, 2)
+    expect tab.has_text(css("dialog.roomy"), "has changed since") and plant.counts() == [2]
+    tab.click("Save")
+    expect plant.counts() == [4]
+  })
+}
+
+test "a screen that missed four pieces being made and then reworked can't record them again" {
+  play(() => {
+    plant = issued_plant()
+    plant.shorten_joists()
+    tab = plant.shop_tab()
+    tab.click("Marks that are no longer on the list")
+    tab.click("Record B1 made")
+    tab.set_network(:offline)
+    plant.record(1, :made, 4)
+    plant.record(1, :reworked(Mark(2)), 4)
+    save(tab, 4)
+    tab.set_network(:ok)
+    wait(45s)
+    expect plant.counts() == [0, 4]
+    expect tab.has_text(css("dialog.roomy"), "Someone has just recorded B1")
+
+    // They may be other pieces after all.
+    tab.click("Save")
+    expect plant.counts() == [4, 4]
+  })
+}
+
+test "a worker who has missed a workmate's record, or a revision, is stopped once" {
+  play(() => {
+    plant = rehalved_plant()
+    tab = cutting_b1(plant)
+    add_pieces(tab, 2, count: 2)
+    tab.set_network(:offline)
+    plant.record(1, :scrapped, 1)
+    save(tab, 1)
+    tab.set_network(:ok)
+    wait(45s)
+    expect tab.has_text(css("dialog.roomy"), "Someone has just recorded B1")
+
+    plant.change(typed("Half", 5960, quantity: 8))
+    plant.issue()
+    wait(45s)
+    tab.click("Save")
+    expect tab.has_text(css("dialog.roomy"), "has changed since") and plant.counts() == [3, 0, 0, 0]
+    tab.click("Save")
+    expect plant.counts() == [2, 2, 0, 0]
+  })
+}
+
+test "an open dialog keeps its pieces if the plan changes under it" {
+  play(() => {
+    plant = mixed_plant()
+    tab = plant.shop_tab()
+    tab.click("Record B1 cut into 1 × B2, 1 × B3")
+    plant.record(3, :made, 1)
+    wait(2s)
+    expect tab.is_visible("The plan calls for 0.")
+    save(tab, 1)
+    expect plant.counts() == [0, 1, 2, 0]
+  })
+}
+
+test "pieces are counted once, whatever the network does" {
+  play(() => {
+    plant = issued_plant()
+    tab = plant.shop_tab()
+    tab.click("Record B1 made")
+    tab.set_network(each(:lost_request(1), :lost_reply(1), :repeat(5s)))
+    save(tab, 2)
+    wait(45s)
+    expect plant.counts() == [2] and not tab.is_visible("Save")
+  })
+}
+
+test "a reply that comes after Cancel closes the next dialog, unless it's a planned cutting's" {
+  (button, stays_open) =
+    each(("Record B2 made", false), ("Record B1 cut into 1 × B2, 1 × B3", true))
+  play(() => {
+    plant = mixed_plant()
+    tab = plant.shop_tab()
+    tab.click(button)
+    tab.set_network(:lost_reply(1000))
+    save(tab, 1)
+    wait(40s)
+    tab.click("Cancel")
+    wait(1s)
+    tab.click("Record B4 made")
+    tab.set_network(:ok)
+    wait(1m)
+    expect plant.counts()[1] == 1 and tab.is_visible("Save") == stays_open
   })
 }
