@@ -12,7 +12,7 @@ import sys
 import tempfile
 
 sys.path.append(os.path.join(os.path.dirname(os.path.abspath(__file__)), "..", "test"))
-from largest_job import MAX_PARTS, plan_revision, signed_in_to_server
+from client import MAX_PARTS, plan_revision, signed_in_to_server
 
 MAX_HOLES = 100
 rng = random.Random(sys.argv[1] if len(sys.argv) > 1 else "0")

@@ -1,64 +1,6 @@
 #!/usr/bin/env python3
 """Runs the largest jobs through the built server, and revises every part after it has been made."""
-import contextlib
-import http.client
-import json
-import os
-import subprocess
-import time
-import uuid
-
-PORT = int(os.environ["PORT"])
-ADMIN = {"email": "admin@example.com", "password": "a-long-password"}
-MAX_PARTS = 1000
-MAX_QUANTITY = 9999
-headers = {"content-type": "application/json", "origin": f"http://127.0.0.1:{PORT}"}
-
-
-def call(export, **arguments):
-    connection = http.client.HTTPConnection("127.0.0.1", PORT, timeout=60)
-    once = {**headers, "idempotency-key": str(uuid.uuid4())}
-    connection.request("POST", f"/_calls/{export}", json.dumps(arguments), once)
-    reply = connection.getresponse()
-    body = reply.read()
-    connection.close()
-    assert reply.status == 200, (export, reply.status, body[:300])
-    if cookie := reply.getheader("set-cookie"):
-        headers["cookie"] = cookie.split(";")[0]
-    return json.loads(body)
-
-
-def sign_in():
-    for _ in range(200):
-        try:
-            return call("account/sign_in", **ADMIN)
-        except ConnectionRefusedError:
-            time.sleep(0.1)
-    raise TimeoutError("the server didn't start")
-
-
-def row(number, length, holes, quantity):
-    return f"Part {number},IPE200,{length},{';'.join(map(str, holes))},{quantity}"
-
-
-def issue(job, bars, quantity):
-    rows = [row(number, *bar, quantity) for number, bar in enumerate(bars)]
-    listed = [marked["part"] for marked in call("parts/list", job_id=job)]
-    call("parts/paste", job_id=job, text="\n".join(rows), seen=listed)
-    call("checking/issue", seen=call("checking/proposal", job_id=job)["version"], note="")
-
-
-def plan_revision(name, made, wanted, quantity, wanted_quantity=None):
-    job = call("jobs/add", name=name)
-    issue(job, made, quantity)
-    for pile in call("shop/worklist", job_id=job)["piles"]:
-        call("shop/record", seen=pile, operation="made", count=quantity)
-    issue(job, wanted, wanted_quantity or quantity)
-
-    started = time.monotonic()
-    plan = call("shop/worklist", job_id=job)["plan"]
-    print(f"{name}: planned in {time.monotonic() - started:.2f} s")
-    return plan
+from client import MAX_PARTS, MAX_QUANTITY, call, issue, plan_revision, signed_in_to_server
 
 
 def check_revision(name, bar, shortest, shortened_by):
@@ -131,25 +73,11 @@ def punched_all_along(length):
     return length, range(100, length - 50, 320)
 
 
-@contextlib.contextmanager
-def signed_in_to_server():
-    settings = {**os.environ, "ADMIN_EMAIL": ADMIN["email"], "ADMIN_PASSWORD": ADMIN["password"]}
-    with open("server.log", "w") as log:
-        server = subprocess.Popen([os.environ["PROGRAM"]], env=settings, stdout=log, stderr=log)
-        try:
-            sign_in()
-            yield
-        finally:
-            server.terminate()
-            server.wait()
-
-
-if __name__ == "__main__":
-    with signed_in_to_server():
-        check_revision("Bolted beams", bolted, shortest=4000, shortened_by=201)
-        check_revision("Perforated rails", perforated, shortest=12_000, shortened_by=1)
-        check_revision("Rails cut to a third", punched_all_along, shortest=30_000, shortened_by=62 * 320)
-        check_a_millimeter_outweighs_any_work()
-        check_split_beams()
-        check_the_most_pieces()
-        check_the_most_ties()
+with signed_in_to_server():
+    check_revision("Bolted beams", bolted, shortest=4000, shortened_by=201)
+    check_revision("Perforated rails", perforated, shortest=12_000, shortened_by=1)
+    check_revision("Rails cut to a third", punched_all_along, shortest=30_000, shortened_by=62 * 320)
+    check_a_millimeter_outweighs_any_work()
+    check_split_beams()
+    check_the_most_pieces()
+    check_the_most_ties()

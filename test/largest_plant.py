@@ -7,7 +7,7 @@ import os
 import re
 import time
 
-from largest_job import MAX_PARTS, call, signed_in_to_server
+from client import MAX_PARTS, call, signed_in_to_server
 
 JOBS = 100
 MAX_HOLES = 100
