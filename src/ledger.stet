@@ -12,23 +12,6 @@ pub fn Entry.takes_from(self) -> List<Mark> {
   if @undoes is none { @work.takes_from() } else { @work.adds_to() }
 }
 
-pub spec fn Entry.gain(self, mark: Mark) -> Int {
-  if @undoes is none { @work.gain(mark) } else { -@work.gain(mark) }
-}
-
-// The pieces of a mark that an entry adds to a job's stock, and those that it takes.
-spec fn Entry.added(self, mark: Mark) -> Int { pieces_of(mark, @adds_to(), self) }
-spec fn Entry.taken(self, mark: Mark) -> Int { pieces_of(mark, @takes_from(), self) }
-
-spec fn pieces_of(mark: Mark, listed: [Mark], entry: Entry) -> Int {
-  listed.sum(it => if it == mark { Int(entry.work.count) } else { 0 })
-}
-
-// The log is added up by `added` and `taken`, so this says what that comes to.
-pub proof fn an_entry_moves_the_right_counts(entry: Entry, mark: Mark) {
-  claim entry.gain(mark) == entry.added(mark) - entry.taken(mark)
-}
-
 pub data EntryIndexes { undoes: store.Index<Text> }
 
 // The index is unique, so nothing can be undone twice.
@@ -38,7 +21,7 @@ pub EntryIndexes is store.Indexes<(Text, Text), Entry> {
   }
 }
 
-// How many pieces of a mark a job has ever gained and lost.
+// The totals of a mark's pieces that a job has ever gained and lost.
 pub data Stock { added: Size = 0, taken: Size = 0 } where taken <= added
 
 pub fn Stock.on_hand(self) -> Size { @added - @taken }
@@ -57,32 +40,12 @@ pub fn State.turnover(self, job_id: Str, mark: Mark) -> Int {
   stock.added + stock.taken
 }
 
-// Whether each of one job's counts has moved by its `gain`, and no other job's has moved.
-pub spec fn counts_moved(before: State, after: State, job_id: Str, gain: fn(Mark) -> Int) -> Bool {
-  every id: Text {
-    every mark: Mark {
-      after.on_hand(id, mark) - before.on_hand(id, mark)
-        == if id == job_id { gain(mark) } else { 0 }
-    }
-  }
-}
-
-// Whether the turnover has risen for each mark whose count has moved, and fallen for none.
-pub spec fn turnover_shows_moves(before: State, after: State) -> Bool {
-  every id: Text {
-    every mark: Mark {
-      after.turnover(id, mark) - before.turnover(id, mark)
-        >= (after.on_hand(id, mark) - before.on_hand(id, mark)).abs()
-    }
-  }
-}
-
 // The caller has to see first that there are enough pieces to take.
 pub fn State.add_entry(edit self, id: Str, entry: Entry) {
-  claim counts_moved(old self, self, entry.job_id, mark => entry.gain(mark))
+  claim on_hand_changed_by(old self, self, entry.job_id, mark => entry.gain(mark))
   claim stock_follows_log(old self, self)
 
-  count_pieces(edit @stock, entry)
+  add_to_totals(edit @stock, entry)
   prove every mark: Mark { entry.gain(mark) == entry.added(mark) - entry.taken(mark) } by {
     an_entry_moves_the_right_counts(entry, mark)
   }
@@ -92,46 +55,29 @@ pub fn State.add_entry(edit self, id: Str, entry: Entry) {
 
 type Stocks = store.Table<(Text, Mark), Stock>
 
-fn count_pieces(edit stocks: Stocks, entry: Entry) {
-  claim has_counted(old stocks, stocks, entry, entry.adds_to(), entry.takes_from())
+fn add_to_totals(edit stocks: Stocks, entry: Entry) {
+  claim totals_grew_for(old stocks, stocks, entry, entry.adds_to(), entry.takes_from())
 
   (job_id, count) = (entry.job_id, entry.work.count)
   (gained, lost) = (entry.adds_to(), entry.takes_from())
   for done, mark in lost {
-    invariant has_counted(old stocks, stocks, entry, [], lost[..done])
+    invariant totals_grew_for(old stocks, stocks, entry, [], lost[..done])
 
     stock = stocks.get((job_id, mark)) else Stock {}
     stocks.put((job_id, mark), Stock { ..stock, taken: stock.taken + count })
   }
 
   for done, mark in gained {
-    invariant has_counted(old stocks, stocks, entry, gained[..done], lost)
+    invariant totals_grew_for(old stocks, stocks, entry, gained[..done], lost)
 
     stock = stocks.get((job_id, mark)) else Stock {}
     stocks.put((job_id, mark), Stock { ..stock, added: stock.added + count })
   }
 }
 
-// Whether the entry's pieces have been counted for just these marks.
-spec fn has_counted(
-  before: Stocks,
-  after: Stocks,
-  entry: Entry,
-  gained: [Mark],
-  lost: [Mark],
-) -> Bool {
-  every id: Text {
-    every mark: Mark {
-      (was, now) = (before.row((id, mark)) else Stock {}, after.row((id, mark)) else Stock {})
-      if id == entry.job_id {
-        now.added == was.added + pieces_of(mark, gained, entry)
-          and now.taken == was.taken + pieces_of(mark, lost, entry)
-      } else {
-        now == was
-      }
-    }
-  }
-}
+// ## The store's checks
+//
+// `State.invariants` runs these at every change, and when a new build starts.
 
 // An undo has to repeat the work of one of its job's entries, or it would put back other pieces.
 fn undos_match(before: State, after: State) -> Bool {
@@ -144,8 +90,9 @@ fn undos_match(before: State, after: State) -> Bool {
   })
 }
 
-// One entry can move several marks, which the store's own `totals_match` can't add up.
-fn counts_follow_log(before: State, after: State) -> Bool {
+// Whether the entries that have changed explain every change to the stock. One entry can move
+// several marks, which the store's own `totals_match` can't add up.
+fn has_no_unexplained_moves(before: State, after: State) -> Bool {
   var unexplained = Map<(Text, Mark), Moves>()
   _ = after.stock.all_changes(before.stock, (key, old_stock, new_stock) => {
     (was, now) = (old_stock else Stock {}, new_stock else Stock {})
@@ -174,6 +121,39 @@ fn add_moves(edit totals: Map<(Text, Mark), Moves>, entry: Entry, count: Int) {
   }
 }
 
+// ## What the claims mean
+//
+// These are only for proofs, and never run.
+
+pub spec fn Entry.gain(self, mark: Mark) -> Int {
+  if @undoes is none { @work.gain(mark) } else { -@work.gain(mark) }
+}
+
+// Whether each of one job's counts has moved by its `gain`, and no other job's has moved.
+pub spec fn on_hand_changed_by(
+  before: State,
+  after: State,
+  job_id: Str,
+  gain: fn(Mark) -> Int,
+) -> Bool {
+  every id: Text {
+    every mark: Mark {
+      after.on_hand(id, mark) - before.on_hand(id, mark)
+        == if id == job_id { gain(mark) } else { 0 }
+    }
+  }
+}
+
+// Whether the turnover has risen for each mark whose count has moved, and fallen for none.
+pub spec fn turnover_shows_moves(before: State, after: State) -> Bool {
+  every id: Text {
+    every mark: Mark {
+      after.turnover(id, mark) - before.turnover(id, mark)
+        >= (after.on_hand(id, mark) - before.on_hand(id, mark)).abs()
+    }
+  }
+}
+
 // Whether what a job has gained and lost of each mark has moved by just as much as its log says.
 spec fn stock_follows_log(before: State, after: State) -> Bool {
   every id: Text {
@@ -193,4 +173,39 @@ spec fn logged_gains(db: State, job_id: Str, mark: Mark) -> Int {
 
 spec fn logged_losses(db: State, job_id: Str, mark: Mark) -> Int {
   db.log.sum(it => if it.job_id == job_id { it.taken(mark) } else { 0 })
+}
+
+// The pieces of a mark that an entry adds to a job's stock, and those that it takes.
+spec fn Entry.added(self, mark: Mark) -> Int { pieces_of(mark, @adds_to(), self) }
+spec fn Entry.taken(self, mark: Mark) -> Int { pieces_of(mark, @takes_from(), self) }
+
+spec fn pieces_of(mark: Mark, listed: [Mark], entry: Entry) -> Int {
+  listed.sum(it => if it == mark { Int(entry.work.count) } else { 0 })
+}
+
+// The log is added up by `added` and `taken`, so this says what that comes to.
+pub proof fn an_entry_moves_the_right_counts(entry: Entry, mark: Mark) {
+  claim entry.gain(mark) == entry.added(mark) - entry.taken(mark)
+}
+
+// Whether the totals have grown by the entry's pieces for just these marks. It lets a proof follow
+// `add_to_totals` partway through an entry.
+spec fn totals_grew_for(
+  before: Stocks,
+  after: Stocks,
+  entry: Entry,
+  gained: [Mark],
+  lost: [Mark],
+) -> Bool {
+  every id: Text {
+    every mark: Mark {
+      (was, now) = (before.row((id, mark)) else Stock {}, after.row((id, mark)) else Stock {})
+      if id == entry.job_id {
+        now.added == was.added + pieces_of(mark, gained, entry)
+          and now.taken == was.taken + pieces_of(mark, lost, entry)
+      } else {
+        now == was
+      }
+    }
+  }
 }

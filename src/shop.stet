@@ -1,5 +1,6 @@
 // What the shop has to do for a job, and its record of what it has done.
 import calls { Seen }
+import json
 import server/backend { Tx, User }
 import ../share/cutting { Piece }
 import ../share/mark { Mark }
@@ -9,7 +10,7 @@ import ../share/rework
 import ../share/work { Count, Operation, Work }
 import ./access
 import ./account
-import ./state { Entry, State, counts_moved }
+import ./state { Entry, State, on_hand_changed_by }
 import ./tallies
 
 // `revision` is 0 if the job hasn't been issued. There's a pile for each of the plan's lines.
@@ -61,7 +62,7 @@ export mutation record(
 ) {
   spec done = Work { mark: seen.value.mark, operation, count }
   claim if succeeds {
-    counts_moved(old db, db, seen.value.job_id, it => done.gain(it))
+    on_hand_changed_by(old db, db, seen.value.job_id, it => done.gain(it))
   }
 
   // Nothing is recorded from a screen that has missed any work on the mark, or a revision.
@@ -74,23 +75,25 @@ export mutation record(
   Pile { job_id, mark, .. } = seen.value
   _ = access.job(db, user, job_id, :record)
   check_is_on_job(db, job_id, mark)
-  if operation is :reworked(into) { check_can_rework(db, job_id, mark, into) }
-  if operation is :cut(pieces) {
-    check_can_cut(db, job_id, mark, pieces)
-  } else if Quantity.of(count) is none {
-    fail calls.invalid("Enter a number from 1 to 9999.")
+  match operation {
+    :reworked(into) => check_can_rework(db, job_id, mark, into)
+    :cut(pieces) => check_can_cut(db, job_id, mark, pieces)
+    :made | :scrapped => {}
   }
 
+  work = Work { mark, operation, count }
+  check_count_is_within_limit(work)
   check_is_current(db, seen)
 
-  work = Work { mark, operation, count }
-  enter(edit db, tx.new_id(), Entry { job_id, work, worker_id: user.id, at: tx.now })
+  entry = Entry { job_id, work, worker_id: user.id, at: tx.now }
+  check_has_enough_pieces(db, entry)
+  db.add_entry(tx.new_id(), entry)
 }
 
 export mutation undo(user: User, edit db: State, edit tx: Tx, job_id: Text, entry_id: Text) {
   claim if succeeds {
     (old db).log.row((job_id, entry_id)) is some(undone)
-      and counts_moved(old db, db, job_id, mark => -undone.gain(mark))
+      and on_hand_changed_by(old db, db, job_id, mark => -undone.gain(mark))
   }
 
   _ = access.job(db, user, job_id, :record)
@@ -100,16 +103,26 @@ export mutation undo(user: User, edit db: State, edit tx: Tx, job_id: Text, entr
   }
 
   if is_undone(db, entry_id) { fail calls.invalid("That has already been undone.") }
-  enter(edit db, tx.new_id(), Entry {
-    job_id,
-    work: mistake.work,
-    undoes: entry_id,
-    worker_id: user.id,
-    at: tx.now,
-  })
+  entry = Entry { job_id, work: mistake.work, undoes: entry_id, worker_id: user.id, at: tx.now }
+  check_has_enough_pieces(db, entry)
+  db.add_entry(tx.new_id(), entry)
 }
 
-fn enter(edit db: State, id: Str, entry: Entry) {
+// A cutting can be of any number of bars, and other work is limited as a part's quantity is.
+fn check_count_is_within_limit(work: Work) {
+  if work.operation is not :cut(_) and Quantity.of(work.count) is none {
+    fail calls.invalid(quantity_message())
+  }
+}
+
+// What the page's field says too. A `where` can't take its message from a constant, so this gets it
+// by having Quantity refuse a number.
+fn quantity_message() -> Text {
+  _ = json.decode<Quantity>("0") catch refusal { return "{refusal.reason}" }
+  panic("0 isn't a Quantity")
+}
+
+fn check_has_enough_pieces(db: State, entry: Entry) {
   lost = entry.takes_from()
   for mark in lost {
     on_hand = db.on_hand(entry.job_id, mark)
@@ -118,8 +131,6 @@ fn enter(edit db: State, id: Str, entry: Entry) {
       fail calls.invalid("That takes {count} of {mark.label()}, but the shop has {on_hand}.")
     }
   }
-
-  db.add_entry(id, entry)
 }
 
 fn check_is_on_job(db: State, job_id: Str, mark: Mark) {

@@ -213,7 +213,7 @@ pub State is saved_state.Stored {
 
     checks.guard_rule("no two parts of a revision have the same id", ids_differ)
 
-    checks.guard_rule("a count is what the log adds up to", counts_follow_log(before, after))
+    checks.guard_rule("a count is what the log adds up to", has_no_unexplained_moves(before, after))
 
     in_own_log = log.all_changes(before.log, ((job_id, _), _, row) => {
       entry = row else return true
