@@ -6,17 +6,14 @@ import ./plan { Line }
 import ./profile { IssuedProfiles, none_issued }
 
 const part_columns: List<Text> = ["Part", "Profile", "Length", "Holes", "Quantity"]
+const byte_order_mark = "\u{feff}"
 
 pub data BadSheet { message: Text }
 
 // Reads rows that were copied from a spreadsheet, or a CSV file's text. The parts have no ids yet.
+// It refuses bad quotation marks first, then a heading that isn't in mm, and then a bad row.
 pub fn read_parts(text: Str, issued: IssuedProfiles = none_issued) -> List<Part> {
-  separator: csv.Separator = if text.has('\t') { '\t' } else { ',' }
-  quoted = quote_inch_marks(text, separator)
-  rows = csv.rows(quoted, separator) catch e {
-    fail BadSheet { message: "Line {e.line} has a quotation mark that's out of place." }
-  }
-
+  rows = split_rows_or_refuse(text.strip_prefix(byte_order_mark) else text)
   has_header = rows.first() is some(first) and is_header(first)
   if has_header {
     check_is_in_mm(rows[0][2], "Length")
@@ -33,41 +30,6 @@ pub fn read_parts(text: Str, issued: IssuedProfiles = none_issued) -> List<Part>
   }
 
   parts.values()
-}
-
-// A quotation mark is an ordinary character in a cell that doesn't begin with one, so this quotes
-// such cells for the reader. `csv.repair` wouldn't if there's only a space before the mark.
-fn quote_inch_marks(text: Str, separator: csv.Separator) -> Text {
-  var quoted = "", cell = "", is_in_quotes = false
-  for c in (text.strip_prefix("\u{feff}") else text).chars {
-    if not is_in_quotes and (c == Char(separator) or c is '\r' | '\n') {
-      add_cell(edit quoted, cell, separator)
-      quoted.push_char(c)
-      cell.clear()
-    } else {
-      cell.push_char(c)
-      if c == '"' and cell.starts_with(`"`) { is_in_quotes = not is_in_quotes }
-    }
-  }
-
-  add_cell(edit quoted, cell, separator)
-  quoted
-}
-
-fn add_cell(edit sheet: Text, cell: Str, separator: csv.Separator) {
-  // Two stray marks, such as dittos, pass for one quoted cell that has the rows between them.
-  if cell.has(separator) and (cell.has('\n') or cell.has('\r')) {
-    line = 1 + sheet.bytes.count(byte => byte == '\n')
-    fail BadSheet {
-      message: "Line {line} has a cell that begins with a quotation mark, and seems to run on into the next row. Write out any ditto marks, or take the line breaks out of that cell.",
-    }
-  }
-
-  if cell.has('"') and not cell.starts_with(`"`) {
-    sheet.add(`"` + cell.replace(`"`, `""`) + `"`)
-  } else {
-    sheet.add(cell)
-  }
 }
 
 fn is_header(cells: [Text]) -> Bool {
@@ -111,6 +73,70 @@ fn read_row(number: Int, cells: [Text], width: Int, issued: IssuedProfiles) -> P
 fn bad_row(number: Int, message: Str) -> BadSheet {
   BadSheet { message: "Row {number}: {message}" }
 }
+
+// ## Quotation marks
+
+// Refuses a sheet that has a quotation mark out of place, or whose marks would lose a row.
+fn split_rows_or_refuse(text: Str) -> List<List<Text>> {
+  separator: csv.Separator = if text.has('\t') { '\t' } else { ',' }
+  var strict = ""
+  for cell in Cells { rest: text, separator } {
+    check_swallows_no_row(cell, separator)
+    add_with_inch_marks_quoted(edit strict, cell)
+  }
+
+  csv.rows(strict, separator) catch e {
+    fail BadSheet { message: "Line {e.line} has a quotation mark that's out of place." }
+  }
+}
+
+// Two stray marks, such as dittos, pass for one quoted cell that has the rows between them.
+fn check_swallows_no_row(cell: Cell, separator: csv.Separator) {
+  if cell.text.has(separator) and (cell.text.has('\n') or cell.text.has('\r')) {
+    fail BadSheet {
+      message: "Line {cell.line} has a cell that begins with a quotation mark, and seems to run on into the next row. Write out any ditto marks, or take the line breaks out of that cell.",
+    }
+  }
+}
+
+// A quotation mark is an ordinary character in a cell that doesn't begin with one, so this quotes
+// such a cell for the reader. `csv.repair` wouldn't if there's only a space before the mark.
+fn add_with_inch_marks_quoted(edit sheet: Text, cell: Cell) {
+  if cell.text.has('"') and not cell.text.starts_with(`"`) {
+    sheet.add(`"` + cell.text.replace(`"`, `""`) + `"`)
+  } else {
+    sheet.add(cell.text)
+  }
+
+  sheet.add(cell.ending)
+}
+
+// A cell as it was pasted, the separator or line break that ends it, and the line where it begins.
+data Cell { text: Str, ending: Str, line: Int }
+
+type Cells { rest: Str, separator: csv.Separator, line: Int = 1 }
+
+Cells is Iterator {
+  fn next(edit self) -> Cell? {
+    if @rest.is_empty() { return none }
+    (rest, line) = (@rest, @line)
+    has_quotes = rest.starts_with(`"`)
+    var is_in_quotes = false
+    for at, byte in rest.bytes {
+      if byte == '\n' { @line += 1 }
+      if byte == '"' and has_quotes { is_in_quotes = not is_in_quotes }
+      if not is_in_quotes and (byte == @separator or byte is '\r' | '\n') {
+        @rest = rest[at + 1..]
+        return Cell { text: rest[..at], ending: rest[at..at + 1], line }
+      }
+    }
+
+    @rest = ""
+    Cell { text: rest, ending: "", line }
+  }
+}
+
+// ## Downloads
 
 pub fn write_parts(parts: [MarkedPart]) -> Text {
   var sheet = csv.Writer.for_people(',')
