@@ -19,6 +19,11 @@ pub fn Mark.label(self) -> Text {
   if @is_issued() { "B{Int(self)}" } else { "New {-Int(self)}" }
 }
 
+// What any search for a mark looks in. Each has its own rule for matching a word.
+pub fn searched_text(mark: Mark, shape: Shape) -> Text {
+  "{mark.label()} {shape.profile} {shape.length}"
+}
+
 pub data Design { mark: Mark, shape: Shape }
 
 pub data MarkedPart { part: Part, mark: Mark }

@@ -3,7 +3,7 @@ import calls { Edit }
 import test_tabs { BrowserTab, css }
 import extra/data_table { Query }
 import server/scenarios { TestClient, wait }
-import ../share/part { TypedPart, typed }
+import ../share/part { typed }
 import ./account { signed_in }
 import ./jobs
 import ./main { play }

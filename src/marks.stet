@@ -3,7 +3,7 @@
 import text_search
 import extra/data_table { Query, ServerPage, Sort }
 import server/backend { User }
-import ../share/mark { Design, Mark, MarkedPart }
+import ../share/mark { Design, Mark, MarkedPart, searched_text }
 import ../share/part { Part }
 import ../share/shape { Shape }
 import ./access
@@ -123,10 +123,6 @@ fn has_word(text: Str, word: Str) -> Bool {
   if text_search.contains(text, word) { return true }
   bare = word.replace("-", "").replace(":", "")
   bare != word and text_search.contains(text, bare)
-}
-
-fn searched_text(mark: Mark, shape: Shape) -> Text {
-  "{mark.label()} {shape.profile} {shape.length}"
 }
 
 // `parts` and `needed` are from the job's latest revision.

@@ -27,6 +27,8 @@ view MarksScreen(
     page_size: @page_size,
   }
 
+  // This can't pass `@query`, since an awaited query runs before the view is drawn, and may use
+  // only the view's parameters.
   live found = await Server.marks.list(Query {
     search: @search,
     filter: @filter,

@@ -2,8 +2,7 @@
 import calls
 import icons { Icon }
 import widgets/dialog
-import ../../share/mark { MarkedPart }
-import ../../share/part { Part, list_positions }
+import ../../share/part { Part }
 import ../../src/account
 import ../../src/checking
 import ../../src/parts

@@ -3,7 +3,7 @@ import icons { Icon }
 import text_search
 import widgets/combobox
 import ../../share/cutting { Piece, kerf, max_pieces }
-import ../../share/mark { Design }
+import ../../share/mark { Design, searched_text }
 import ../../share/plan { Cutting, Plan, Shapes }
 import ../../share/shape { Shape, max_length }
 import ./drawing { CuttingDrawing, Drawing, describe }
@@ -139,10 +139,10 @@ fn start_after(lots: [Lot]) -> Start? {
 const most_offered = 100
 
 // A job can have too many marks to list, so one that's typed in full comes first, and then those of
-// the bar's profile.
+// the bar's profile. Unlike on the Marks screen, a word has to match with its hyphens and colons.
 fn offered(plan: Plan, bar: Design, search: Str) -> List<Design> {
   var found = plan.lines.map(line => line.design).filter(it => {
-    text: Text = "{it.mark.label()} {it.shape.profile} {it.shape.length}"
+    text = searched_text(it.mark, it.shape)
     it.mark != bar.mark and search.split(' ').list().all(word => text_search.contains(text, word))
   })
 

@@ -3,7 +3,7 @@
 import ../../share/cutting { Placed }
 import ../../share/mark { Mark }
 import ../../share/part { list_positions }
-import ../../share/plan { Batch, Cutting, Line, Plan, Shapes }
+import ../../share/plan { Batch, Cutting, Plan, Shapes }
 import ../../share/rework { Rework }
 import ../../share/shape { Shape }
 import ../../share/work { Operation }
